@@ -1,0 +1,56 @@
+const nested = """
+  # A comment, and then a blank line.
+
+  24 folders name 7
+    5_000 files name 28 size 180  # for each hour
+    3 folders name 4
+      1 file name 9 size 2KiB
+    1 folder name 3
+  2 files name 12 size 1MB
+  """
+
+test "counts multiply down the folders" {
+  workload = parse(nested)
+  expect workload.files == 24 * 5000 + 24 * 3 + 2
+  expect workload.folders == 1 + 24 + 24 * 3 + 24
+  expect workload.bytes == 24 * 5000 * 180 + 24 * 3 * 2048 + 2_000_000
+  expect workload.shapes.map(shape => shape.copies) == [1, 24, 72, 24]
+  expect workload.shapes[0].groups == [
+    Group { count: 24, name_size: 7, content: :folders(1) },
+    Group { count: 2, name_size: 12, content: :files(1_000_000) },
+  ]
+}
+
+test "a group of none is left out, with all that's under it" {
+  workload = parse("0 folders name 1\n  9 files name 1 size 1PiB\n1 file name 1 size 5")
+  expect (workload.files, workload.folders, workload.bytes) == (1, 1, 5)
+  expect workload.shapes.map(shape => shape.groups.size) == [1, 0]
+}
+
+test "a file from Windows is read, and so are tabs" {
+  expect parse("\u{feff}2 folders name 1\r\n\t3 files name 1 size 0\r\n").files == 6
+}
+
+test "a mistake is reported with its line" {
+  expect parse("") fails :empty
+  expect parse("0 files name 1 size 1") fails :empty
+  expect parse("\n3 files size 1") fails :line(2, :bad_form)
+  expect parse("5.000 files name 1 size 1") fails :line(1, :bad_count)
+  expect parse("1 file name 0 size 1") fails :line(1, :bad_name)
+  expect parse("1 folder name 256") fails :line(1, :bad_name)
+  expect parse("1 file name 1 size 4K") fails :line(1, :bad_size)
+}
+
+test "an indent that could mean two things is refused" {
+  expect parse("1 file name 1 size 1\n  1 folder name 1") fails :line(2, :bad_indent)
+  expect parse("1 folder name 1\n  1 folder name 1\n 1 folder name 1") fails :line(3, :bad_indent)
+  expect parse("1 folder name 1\n\t1 folder name 1\n  1 folder name 1") fails :line(3, :bad_indent)
+}
+
+test "a day that no device could hold is refused before it overflows" {
+  expect parse("1 file name 1 size 64PiB") succeeds
+  expect parse("1 file name 1 size 64PiB\n1 file name 1 size 1") fails :line(2, :too_large)
+  expect parse("{(1 << 50) - 1} folders name 1") succeeds
+  expect parse("{1 << 50} folders name 1") fails :line(1, :too_large)
+  expect parse("{1 << 40} folders name 1\n {1 << 40} folders name 1") fails :line(2, :too_large)
+}
