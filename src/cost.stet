@@ -1,0 +1,125 @@
+// What files and folders take up under a layout. It's all arithmetic on counts, so the work depends
+// on how many lines a workload has, and not on how many files.
+import ./geometry { Layout, day_name_size, entry_header_size, indirect_levels, max_extent_blocks }
+import ./workload { NameSize, Workload }
+
+pub data Cost {
+  records: Size = 0,
+  file_blocks: Size = 0,
+  folder_blocks: Size = 0,
+  pointer_blocks: Size = 0,
+  file_bytes_in_blocks: Size = 0,
+  file_bytes_inline: Size = 0,
+  entry_bytes_in_blocks: Int = 0,
+  entry_bytes_inline: Int = 0,
+  is_out_of_reach: Bool = false,  // A file or folder is longer than a record's pointers can reach.
+}
+
+pub fn Cost.blocks(self) -> Int { @file_blocks + @folder_blocks + @pointer_blocks }
+
+// Returns the cost of a day's folder and all that's in it, apart from its entry in the root.
+pub fn of_day(layout: Layout, workload: Workload) -> Cost {
+  var cost = Cost {}
+  for shape in workload.shapes {
+    var entries = Entries {}
+    for group in shape.groups {
+      entries.add(layout, group.count, group.name_size)
+      if group.content is :files(size) { cost.add_files(layout, shape.copies * group.count, size) }
+    }
+
+    cost.add_folders(layout, shape.copies, entries)
+  }
+
+  cost
+}
+
+pub fn of_root(layout: Layout, days: Size) -> Cost {
+  var entries = Entries {}, cost = Cost {}
+  entries.add(layout, days, day_name_size)
+  cost.add_folders(layout, 1, entries)
+  cost
+}
+
+fn Cost.add_files(edit self, layout: Layout, count: Size, size: Size) {
+  @records += count
+  if size <= layout.inline_size {
+    @file_bytes_inline += count * size
+    return
+  }
+
+  blocks = size.ceil_div(layout.block_size)
+  @file_bytes_in_blocks += count * size
+  @file_blocks += count * blocks
+  @add_pointers(layout, count, blocks, extents: blocks.ceil_div(max_extent_blocks))
+}
+
+fn Cost.add_folders(edit self, layout: Layout, count: Size, entries: Entries) {
+  @records += count
+  if entries.bytes <= layout.inline_size {
+    @entry_bytes_inline += count * entries.bytes
+    return
+  }
+
+  @entry_bytes_in_blocks += count * entries.bytes
+  @folder_blocks += count * entries.blocks
+  @add_pointers(layout, count, entries.blocks, extents: entries.blocks)
+}
+
+// Adds the pointer blocks of `count` records, each of which has this many blocks and extents.
+fn Cost.add_pointers(edit self, layout: Layout, count: Size, blocks: Size, extents: Size) {
+  match layout.scheme {
+    :indirect => if indirect_blocks(layout, blocks) is some(each_record) {
+      @pointer_blocks += count * each_record
+    } else {
+      @is_out_of_reach = true
+    }
+    :extents => @pointer_blocks += count * extent_tree_blocks(layout, extents)
+    :chain => {}  // Its table is set aside when the volume is formatted.
+  }
+}
+
+// Returns none if even the deepest tree can't reach the last of the blocks.
+fn indirect_blocks(layout: Layout, blocks: Size) -> Size? {
+  var left = blocks - layout.direct_pointers(), total = 0, reach = 1
+  for depth in 1..=indirect_levels {
+    if left <= 0 { break }
+    reach *= layout.pointers_per_block()
+    var level = min(left, reach)
+    for _ in 0..depth {
+      level = level.ceil_div(layout.pointers_per_block())
+      total += level
+    }
+
+    left -= reach
+  }
+
+  if left > 0 { none } else { total }
+}
+
+fn extent_tree_blocks(layout: Layout, extents: Size) -> Size {
+  var level = extents, total = 0
+  while level > layout.extents_per_body() {
+    level = level.ceil_div(layout.extents_per_block())
+    total += level
+  }
+
+  total
+}
+
+// A folder's entries, packed in order. `room` is what's left of the last block.
+data Entries { bytes: Int = 0, blocks: Size = 0, room: Size = 0 }
+
+fn Entries.add(edit self, layout: Layout, count: Size, name_size: NameSize) {
+  size = entry_header_size + name_size
+  @bytes += count * size
+  if count * size <= @room {
+    @room -= count * size
+    return
+  }
+
+  left = count - @room / size
+  per_block = layout.block_size / size
+  new_blocks = left.ceil_div(per_block)
+  @blocks += new_blocks
+  @room = layout.block_size - (left - (new_blocks - 1) * per_block) * size
+}

@@ -1,0 +1,64 @@
+import ./geometry { Scheme }
+import ./workload as workloads
+
+// With no inline capacity, a body has 5 direct pointers or 2 extents. A block has 128 or 42.
+fn small(scheme: Scheme, inline_size: Size = 0) -> Layout {
+  Layout { block_size: 512, inline_size, scheme }
+}
+
+test "a day, worked by hand" {
+  day = workloads.parse("""
+    2 folders name 1
+      30 files name 11 size 96
+      1 file name 11 size 3000
+    """)
+  expect of_day(small(:indirect, 96), day) == Cost {
+    records: 1 + 2 + 62,
+    file_blocks: 2 * 6,
+    folder_blocks: 2 * 2,
+    file_bytes_in_blocks: 6000,
+    file_bytes_inline: 60 * 96,
+    entry_bytes_in_blocks: 62 * 20,
+    entry_bytes_inline: 2 * 10,
+  }
+
+  expect of_day(small(:indirect, 95), day).file_blocks == 2 * 6 + 60
+  expect of_day(small(:indirect), day).pointer_blocks == 2
+}
+
+test "indirect blocks, at the edge of each level" {
+  layout = small(:indirect)
+  single = 5 + 128
+  double = single + 128 * 128
+  triple = double + 128 * 128 * 128
+  expect [5, 6, single].map(n => indirect_blocks(layout, n)) == [0, 1, 1]
+  expect [single + 1, double].map(n => indirect_blocks(layout, n)) == [3, 130]
+  expect [double + 1, triple].map(n => indirect_blocks(layout, n)) == [133, 130 + 1 + 128 + 16_384]
+  expect indirect_blocks(layout, triple + 1) is none
+}
+
+test "extent blocks, at the edge of each level" {
+  expect [2, 3, 42, 43, 84, 85].map(n => extent_tree_blocks(small(:extents), n))
+    == [0, 1, 1, 2, 2, 4]
+}
+
+test "packing a group at once is like packing its entries one by one" (groups: [(u8, NameSize)]) {
+  var entries = Entries {}, blocks: List<Int> = []
+  for (count, name_size) in groups {
+    entries.add(small(:chain), count, name_size)
+    for _ in 0..count {
+      if blocks.last() is not some(used) or used + 9 + name_size > 512 { blocks.push(0) }
+      blocks[blocks.size - 1] += 9 + name_size
+    }
+  }
+
+  expect (entries.blocks, entries.bytes) == (blocks.size, blocks.sum())
+}
+
+test "the largest days don't overflow" {
+  layout = Layout { block_size: each(512, 1 << 20), inline_size: 0, scheme: each(Scheme.all) }
+  most = (1 << 50) - 1
+  expect of_day(layout, workloads.parse("{most} files name 255 size 64")).file_blocks == most
+  expect of_day(layout, workloads.parse("1 file name 1 size 64PiB")).is_out_of_reach
+    == (layout.scheme is :indirect and layout.block_size == 512)
+}
