@@ -17,6 +17,21 @@ pub data Cost {
 
 pub fn Cost.blocks(self) -> Int { @file_blocks + @folder_blocks + @pointer_blocks }
 
+// Returns this cost together with `count` of another.
+pub fn Cost.plus(self, count: Size, other: Cost) -> Cost {
+  Cost {
+    records: @records + count * other.records,
+    file_blocks: @file_blocks + count * other.file_blocks,
+    folder_blocks: @folder_blocks + count * other.folder_blocks,
+    pointer_blocks: @pointer_blocks + count * other.pointer_blocks,
+    file_bytes_in_blocks: @file_bytes_in_blocks + count * other.file_bytes_in_blocks,
+    file_bytes_inline: @file_bytes_inline + count * other.file_bytes_inline,
+    entry_bytes_in_blocks: @entry_bytes_in_blocks + count * other.entry_bytes_in_blocks,
+    entry_bytes_inline: @entry_bytes_inline + count * other.entry_bytes_inline,
+    is_out_of_reach: @is_out_of_reach or (count > 0 and other.is_out_of_reach),
+  }
+}
+
 // Returns the cost of a day's folder and all that's in it, apart from its entry in the root.
 pub fn of_day(layout: Layout, workload: Workload) -> Cost {
   var cost = Cost {}
