@@ -1,20 +1,83 @@
 // The command line of the volume geometry advisor.
 import cli
 import io
-import ./workload
+import ./advice { Advice, Choices }
+import ./geometry { BlockSize, Scheme }
+import ./record_rule { RecordRule }
+import ./report
+import ./units { ByteSize }
+import ./workload { Workload }
 
-// Finds the volume geometry that holds the most days of a workload.
-data Options { workload: cli.FileOrDash }
+type BlockOption = ByteSize
+  where BlockSize.of(it.bytes) is not none, "must be a power of two from 512 to 1MiB"
 
-Options is cli.Cli { workload as "WORKLOAD" }
+// Finds the volume geometry that holds the most days of a workload. WORKLOAD is a file, or - for
+// standard input, that describes one day in lines such as `24 folders name 7` and, indented under
+// it, `5000 files name 28 size 180`. Repeat an option to compare several values, or leave it out
+// to compare the usual ones.
+data Options {
+  workload: cli.FileOrDash,
+  device: ByteSize,  // the size of the device, such as 4TB or 512GiB
+  block_size: List<BlockOption>,  // a block size to try, such as 4KiB
+  inline: List<ByteSize>,  // how many bytes of a small file a record can hold
+  pointers: List<Scheme>,  // a pointer scheme to try
+  records: List<RecordRule>,  // a record count to try: fitted, a number, or a ratio such as 1/16KiB
+  all: Bool,  // list every candidate
+}
 
-fn read_workload(file: cli.FileOrDash) -> workload.Workload {
+Options is cli.Cli {
+  workload as "WORKLOAD",
+  device as "--device SIZE",
+  block_size as "--block-size SIZE",
+  inline as "--inline SIZE",
+  pointers as "--pointers",
+  records as "--records COUNT"
+}
+
+table Exit  | code: u8 {
+  done      | 0
+  no_fit    | 1
+  bad_input | 2
+}
+
+fn Options.choices(self) -> Choices {
+  usual = Choices {}
+  Choices {
+    block_sizes: given_or(@block_size.map(size => BlockSize(size.bytes)), usual.block_sizes),
+    inline_sizes: given_or(@inline.map(size => size.bytes), usual.inline_sizes),
+    schemes: given_or(@pointers, usual.schemes),
+    record_rules: given_or(@records, usual.record_rules),
+  }
+}
+
+fn given_or<T: Key + Copy>(given: [T], usual: [T]) -> List<T> {
+  Set.of(if given.is_empty() { usual } else { given }).keys()
+}
+
+fn read_workload(file: cli.FileOrDash) -> Workload {
   workload.parse(io.reader_or_stdin(file.path()).read_all().utf8_lossy())
 }
 
+fn stop(exit: Exit, message: LogLine) -> u8 { io.report(exit.code, "advisor: {message}") }
+
 fn main() -> u8 {
   options = cli.read<Options>("advisor") catch e { return cli.report(e) }
-  day = read_workload(options.workload) catch e { return io.report(2, "advisor: {e}") }
+  day = read_workload(options.workload) catch e { return stop(:bad_input, "{e}") }
+  choices = options.choices()
+  tried = advice.try_all(choices, day, options.device.bytes)
+  best = Advice.of(tried) else return stop(
+    :no_fit,
+    "no candidate can be formatted: a record has to fit in a block, and the tables on the device",
+  )
+
   Console.print("Each day: {day.summary()}")
-  0
+  Console.print("Candidates tried: {tried.size}\n")
+  Console.print(
+    if options.all { report.ranking(tried) } else { report.best_for_each_choice(tried, choices) }
+  )
+  if best.winner.days() == 0 { return stop(:no_fit, "no candidate holds a whole day") }
+
+  Console.print(report.recommendation(best.winner.forecast))
+  Console.print(report.space_table(best.winner.forecast.usage.space))
+  Exit.done.code
 }

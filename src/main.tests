@@ -9,25 +9,92 @@ fn with_tool(scene: fn()) {
 
 test "the workload comes from a file or from standard input" with scenarios {
   with_tool(() => {
-    expect run_command("lab").stdout.starts_with("Each day: 204 files, 5 folders, 116,000 bytes\n")
-    expect run_command("-", input: lab) == run_command("lab")
+    expect run_command("lab --device 4MB").stdout
+      .starts_with("Each day: 204 files, 5 folders, 116,000 bytes\n")
+    expect run_command("- --device 4MB", input: lab) == run_command("lab --device 4MB")
   })
 }
 
 test "a workload that can't be read exits with 2" with scenarios {
   with_tool(() => {
-    expect run_command("x")
+    expect run_command("x --device 4MB")
       == CommandResult { exit_code: 2, stderr: "advisor: \"x\": no such file or folder\n" }
-    expect run_command("-", input: "\n1 folder name 0") == CommandResult {
+    expect run_command("- --device 4MB", input: "\n1 folder name 0") == CommandResult {
       exit_code: 2,
       stderr: "advisor: line 2: a name is from 1 to 255 bytes long\n",
     }
   })
 }
 
+// Returns the number on the line of the report that has this label.
+fn bytes_of(report_text: Str, label: Str) -> Int {
+  line = report_text.lines().first_where(each => each.starts_with("{label}  "))
+    else panic("the report has no line for {label}")
+  printed_bytes(line)
+}
+
+fn printed_bytes(line: Str) -> Int {
+  [.., bytes, _] = line.words().list() else panic("a line ends with its bytes and its share")
+  bytes.replace(",", "").to_int() else panic("{bytes} isn't a number")
+}
+
+test "the printed parts add up to the device" with scenarios {
+  with_tool(() => {
+    scheme = each(Scheme.all).name
+    text = run_command("lab --device 4000123 --records 1/1KiB --pointers {scheme}").stdout
+    expect bytes_of(text, "Device") == 4_000_123
+    expect ["Data", "Overhead", "Free"].sum(label => bytes_of(text, label)) == 4_000_123
+
+    parts = text.lines().filter(line => line.starts_with("  ") and line.ends_with("%"))
+    expect parts.sum(line => printed_bytes(line)) + bytes_of(text, "Free") == 4_000_123
+  })
+}
+
+test "the report says what runs out first" with scenarios {
+  with_tool(() => {
+    one_layout = "lab --device 4MB --block-size 512 --inline 224 --pointers extents"
+    expect run_command("{one_layout} --records 500").stdout
+      .contains("It holds 2 days. On day 3 it runs out of records.\nRecords used: 419 of 500")
+    expect run_command("{one_layout} --records 15000").stdout
+      .contains("It holds 1 day. On day 2 it runs out of blocks.")
+  })
+}
+
+test "--all ranks each candidate once" with scenarios {
+  with_tool(() => {
+    choices = "--block-size 1KiB --block-size 1024 --inline 0 --inline 200 --records fitted"
+    lines = run_command("lab --device 4MB --all {choices}").stdout.lines()
+    expect lines[1] == "Candidates tried: 6"
+    expect lines[4..10].map(line => line.words().get(3) else "")
+      == ["200", "200", "200", "0", "0", "0"]
+  })
+}
+
+test "a device that holds no day exits with 1, and nothing is recommended" with scenarios {
+  with_tool(() => {
+    result = run_command("lab --device 100kB")
+    expect result.exit_code == 1 and result.stderr == "advisor: no candidate holds a whole day\n"
+    expect not result.stdout.contains("Recommended")
+
+    unformatted = run_command("lab --device 0")
+    expect unformatted.exit_code == 1 and unformatted.stderr.contains("can be formatted")
+  })
+}
+
+test "a wrong option exits with 2" with scenarios {
+  with_tool(() => {
+    for option in ["--block-size 1000", "--inline -1", "--pointers tree", "--records 0"] {
+      result = run_command("lab --device 4MB {option}")
+      expect result.exit_code == 2 and result.stderr.contains(option.cut(' ').0)
+    }
+
+    expect run_command("lab").exit_code == 2
+  })
+}
+
 test "a reader that goes away ends the tool with 141" with scenarios {
   with_tool(() => {
-    process = start_command("lab")
+    process = start_command("lab --device 4MB")
     process.close_output()
     expect process.wait_for_exit(1m) == 141
   })

@@ -38,3 +38,16 @@ pub fn size_text(size: Size) -> Text {
 
   "{size / best.bytes}{best.symbol}"
 }
+
+// A size on the command line.
+pub data ByteSize { bytes: Size }
+
+pub ByteSize is Shown {
+  fn text(self) -> Text { size_text(@bytes) }
+}
+
+pub ByteSize is FromText {
+  misfit = "must be a whole number of bytes up to 64PiB, such as 512, 4KiB or 2TB"
+
+  fn read(text: Str) -> ByteSize? { ByteSize { bytes: try parse_size(text) } }
+}

@@ -1,0 +1,128 @@
+// The text that the command prints.
+import unicode { Align }
+import ./advice { Advice, Candidate, Choices }
+import ./forecast { Forecast, Resource }
+import ./space { Space }
+import ./units
+
+pub fn recommendation(forecast: Forecast) -> Text {
+  geometry = forecast.geometry
+  usage = forecast.usage
+  "Recommended: {geometry.layout.description()}\n"
+    + "It holds {days_text(usage.days)}. On day {(usage.days + 1).with_commas()} it runs out of "
+    + "{shortage_text(forecast)}.\n"
+    + "Records used: {share_text(usage.records, geometry.records)}\n"
+    + "Blocks used: {share_text(usage.blocks, geometry.heap_blocks)}\n"
+}
+
+pub fn space_table(space: Space) -> Text {
+  lines: List<(Str, Int)> = [
+    ("Data", space.data()),
+    ("  in blocks", space.data_in_blocks),
+    ("  inline", space.data_inline),
+    ("Overhead", space.overhead()),
+    ("  superblock", space.superblock),
+    ("  block bitmap", space.block_bitmap),
+    ("  record bitmap", space.record_bitmap),
+    ("  chain table", space.chain_table),
+    ("  records in use", space.used_records),
+    ("  unused records", space.unused_records),
+    ("  padding between records", space.table_padding),
+    ("  folder entries", space.folder_entries),
+    ("  slack in folders' blocks", space.folder_slack),
+    ("  pointer blocks", space.pointer_blocks),
+    ("  slack in files' blocks", space.file_slack),
+    ("  past the last usable block", space.unreachable),
+    ("Free", space.free),
+    ("Device", space.total()),
+  ]
+  var rows: List<List<Text>> = [["", "bytes", "share"]]
+  for (label, bytes) in lines {
+    rows.push([label, bytes.with_commas(), percent(bytes, space.total())])
+  }
+
+  unicode.format_table(rows, [:left, :right, :right])
+}
+
+// Shows what each choice costs, by the best candidate that makes it.
+pub fn best_for_each_choice(tried: [Candidate], choices: Choices) -> Text {
+  var rows: List<List<Text>> = [heading("Best with")]
+  for size in choices.block_sizes {
+    label = "{units.size_text(size)} blocks"
+    add_best(edit rows, label, tried.filter(each => each.layout().block_size == size))
+  }
+
+  for size in choices.inline_sizes {
+    add_best(edit rows, "{size} inline", tried.filter(each => each.layout().inline_size == size))
+  }
+
+  for scheme in choices.schemes {
+    add_best(edit rows, scheme.name, tried.filter(each => each.layout().scheme == scheme))
+  }
+
+  for rule in choices.record_rules {
+    add_best(edit rows, "{rule} records", tried.filter(each => each.rule == rule))
+  }
+
+  unicode.format_table(rows, alignments)
+}
+
+fn add_best(edit rows: List<List<Text>>, label: Str, candidates: [Candidate]) {
+  if Advice.of(candidates) is some(advice) { rows.push(candidate_row(label, advice.winner)) }
+}
+
+pub fn ranking(tried: [Candidate]) -> Text {
+  var rows: List<List<Text>> = [heading("Rank")]
+  for index, candidate in tried.sorted_by(each => each.rank()) {
+    rows.push(candidate_row("{index + 1}", candidate))
+  }
+
+  unicode.format_table(rows, alignments)
+}
+
+const alignments: List<Align> = [:left, :right, :right, :right, :left, :right, :right, :right]
+
+fn heading(label: Str) -> List<Text> {
+  [label, "days", "block", "inline", "pointers", "records", "used", "blocks used", "runs out of"]
+}
+
+fn candidate_row(label: Str, candidate: Candidate) -> List<Text> {
+  geometry = candidate.forecast.geometry
+  usage = candidate.forecast.usage
+  [
+    label,
+    usage.days.with_commas(),
+    units.size_text(geometry.layout.block_size),
+    "{geometry.layout.inline_size}",
+    geometry.layout.scheme.name,
+    geometry.records.with_commas(),
+    percent(usage.records, geometry.records),
+    percent(usage.blocks, geometry.heap_blocks),
+    shortage_text(candidate.forecast),
+  ]
+}
+
+table resource_text(resource: Resource) -> Str {
+  :records => "records"
+  :blocks  => "blocks"
+  :reach   => "pointers"
+}
+
+fn shortage_text(forecast: Forecast) -> Text {
+  forecast.shortages().map(resource => resource_text(resource)).join(" and ")
+}
+
+fn days_text(days: Size) -> Text {
+  "{days.with_commas()} {if days == 1 { "day" } else { "days" }}"
+}
+
+fn share_text(part: Size, whole: Size) -> Text {
+  "{part.with_commas()} of {whole.with_commas()} ({percent(part, whole)})"
+}
+
+// Rounds down, so that 100.0% means all of it.
+fn percent(part: Int, whole: Int) -> Text {
+  if whole == 0 { return "-" }
+  tenths = i128(part) * 1000 / whole
+  "{tenths / 10}.{tenths % 10}%"
+}
