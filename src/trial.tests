@@ -1,0 +1,121 @@
+import ./cost
+import ./geometry { Layout, Scheme }
+import ./record_rule { RecordRule }
+import ./workload as workloads { NameSize }
+
+fn forecast_of(text: Str, layout: Layout, device_size: Size, rule: RecordRule) -> Forecast? {
+  day = cost.of_day(layout, workloads.parse(text))
+  Forecast.of(try rule.geometry(layout, device_size, day), day)
+}
+
+fn built(text: Str, layout: Layout, device_size: Size, rule: RecordRule) -> Trial {
+  forecast = forecast_of(text, layout, device_size, rule) else panic("it can be formatted")
+  run(forecast, workloads.parse(text))
+}
+
+fn small(scheme: Scheme, inline_size: Size = 0) -> Layout {
+  Layout { block_size: 512, inline_size, scheme }
+}
+
+type Count = Int where 0 <= it <= 40
+type Inline = Int where 0 <= it <= 480
+
+type Line =
+  | small_files(Count, NameSize, u8)
+  | files(Count, NameSize, u16)
+  | open(Count, NameSize)
+  | close
+
+type Lines = List<Line> where it.size <= 12
+
+fn description(lines: Lines) -> Text {
+  var text = "1 file name 1 size 0\n", depth = 0
+  for line in lines {
+    text.add(" ".repeat(depth))
+    match line {
+      :small_files(count, name, size) => text.add("{count} files name {name} size {size}")
+      :files(count, name, size) => text.add("{count} files name {name} size {size}")
+      :open(count, name) => {
+        text.add("{count % 4} folders name {name}")
+        depth += 1
+      }
+      :close => depth = max(depth - 1, 0)
+    }
+
+    text.add("\n")
+  }
+
+  text
+}
+
+test "any workload measures as it was forecast, and runs out when and how it was forecast" (
+  lines: Lines,
+  inline_size: Inline,
+  scheme: Scheme,
+  has_large_blocks: Bool,
+  spare_bytes: u16,
+  records: u8?,
+) {
+  text = description(lines)
+  layout = Layout { block_size: if has_large_blocks { 4096 } else { 512 }, inline_size, scheme }
+  rule: RecordRule = if records is some(count) { :exactly(Int(count) * 4 + 1) } else { :fitted }
+  trial = built(text, layout, 700_000 + Int(spare_bytes) * 7, rule)
+  expect trial.measured.space.total() == trial.forecast.geometry.device_size
+}
+
+test "files at each edge of the inline capacity, a block and a level of pointers" {
+  layout = small(each(Scheme.all), 32)
+  for edge in [32, 512, 5 * 512, (5 + 128) * 512, (5 + 128 + 128 * 128) * 512] {
+    for size in edge - 1..=edge + 1 {
+      trial = built("1 file name 9 size {size}", layout, size * 5 / 2 + 8192, :exactly(20))
+      expect trial.measured.days >= 2
+    }
+  }
+}
+
+test "a file at each edge of its tree of extents" {
+  size = each(1, 2, 42, 84) * 32_768 * 512 + each(0, 1)
+  trial = built("1 file name 9 size {size}", small(:extents), size * 3 / 2, :exactly(20))
+  expect trial.measured.days == 1 and trial.refused_for == :blocks
+}
+
+test "folders at each edge of their pointers" {
+  layout = small(each(Scheme.all), each(0, 264))
+
+  // A name of 255 bytes leaves no room in its block for another.
+  for count in [1, 2, 3, 5, 6, 42, 43, 84, 85, 133, 134] {
+    trial = built("{count} files name 255 size 0", layout, (count + 10) * 2500, :fitted)
+    expect trial.measured.days >= 2
+  }
+}
+
+test "a folder with three levels of extents" {
+  trial = built("{2 * 42 * 42 + 1} files name 255 size 0", small(:extents), 3_000_000, :fitted)
+  expect trial.measured.space.pointer_blocks == (85 + 3 + 1) * 512
+}
+
+test "the root grows between the blocks of the days" {
+  trial = built("1 file name 1 size 600", small(each(Scheme.all), 32), 5_000_000, :fitted)
+  expect trial.measured.days > 26 * (5 + 128)
+}
+
+test "a file that's too long for its pointers is refused for that" {
+  set_time_limit(120s)
+  longest = (5 + 128 + 128 * 128 + 128 * 128 * 128) * 512
+  trial = built("1 file name 1 size {longest + 1}", small(:indirect), 1_200_000_000, :exactly(9))
+  expect trial.measured.days == 0 and trial.refused_for == :reach
+}
+
+test "deep folders need no stack" {
+  text = List.filled_by(1000, depth => "{" ".repeat(depth)}1 folder name 1").join("\n")
+  expect built(text, small(:extents, 32), 100_000, :fitted).measured.records == 1002
+}
+
+test "a forecast for another workload doesn't pass" {
+  forecast = forecast_of("2 files name 9 size 900", small(:extents), 100_000, :exactly(10))
+    else panic("it can be formatted")
+  expect run(forecast, workloads.parse("2 files name 9 size 900")) succeeds
+  expect run(forecast, workloads.parse("2 files name 9 size 901")) fails :usage(_, _)
+  expect run(forecast, workloads.parse("2 files name 8 size 900")) fails :usage(_, _)
+  expect run(forecast, workloads.parse("3 files name 9 size 900")) fails :ran_out(3, :records)
+}
