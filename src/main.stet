@@ -2,19 +2,22 @@
 import cli
 import io
 import ./advice { Advice, Choices }
+import ./forecast { Forecast }
 import ./geometry { BlockSize, Scheme }
 import ./record_rule { RecordRule }
 import ./report
+import ./scale
+import ./trial
 import ./units { ByteSize }
 import ./workload { Workload }
 
 type BlockOption = ByteSize
   where BlockSize.of(it.bytes) is not none, "must be a power of two from 512 to 1MiB"
 
-// Finds the volume geometry that holds the most days of a workload. WORKLOAD is a file, or - for
-// standard input, that describes one day in lines such as `24 folders name 7` and, indented under
-// it, `5000 files name 28 size 180`. Repeat an option to compare several values, or leave it out
-// to compare the usual ones.
+// Finds the volume geometry that holds the most days of a workload, and checks it by building it.
+// WORKLOAD is a file, or - for standard input, that describes one day in lines such as
+// `24 folders name 7` and, indented under it, `5000 files name 28 size 180`. Repeat an option to
+// compare several values, or leave it out to compare the usual ones.
 data Options {
   workload: cli.FileOrDash,
   device: ByteSize,  // the size of the device, such as 4TB or 512GiB
@@ -23,6 +26,8 @@ data Options {
   pointers: List<Scheme>,  // a pointer scheme to try
   records: List<RecordRule>,  // a record count to try: fitted, a number, or a ratio such as 1/16KiB
   all: Bool,  // list every candidate
+  memory: ByteSize = ByteSize { bytes: 1 << 30 },  // about how much memory the build may use
+  no_build: Bool,  // only compare
 }
 
 Options is cli.Cli {
@@ -38,6 +43,8 @@ table Exit  | code: u8 {
   done      | 0
   no_fit    | 1
   bad_input | 2
+  not_built | 3
+  mismatch  | 4
 }
 
 fn Options.choices(self) -> Choices {
@@ -79,5 +86,22 @@ fn main() -> u8 {
 
   Console.print(report.recommendation(best.winner.forecast))
   Console.print(report.space_table(best.winner.forecast.usage.space))
+  if options.no_build { return Exit.done.code }
+  build(best.winner.forecast, day, options.memory.bytes)
+}
+
+fn build(winner: Forecast, day: Workload, memory: Size) -> u8 {
+  model = scale.to_fit(winner, memory) catch e {
+    needed = e.needed.ceil_div(1 << 20)
+    return stop(:not_built, "the winner wasn't built: that takes --memory {needed}MiB")
+  }
+
+  // The comparison can be read while the build runs. Lost output is reported when the program ends.
+  _ = Stdout.flush()
+  passed = trial.run(model, day) catch e {
+    return stop(:mismatch, "this is a bug: the built volume isn't as forecast: {e}")
+  }
+
+  Console.print(report.trial_summary(passed, winner.geometry))
   Exit.done.code
 }

@@ -81,6 +81,30 @@ test "a device that holds no day exits with 1, and nothing is recommended" with 
   })
 }
 
+test "the winner is built, and the report says at what size" with scenarios {
+  with_tool(() => {
+    full = run_command("lab --device 4MB")
+    expect full.exit_code == 0 and full.stdout.contains("Built at full size.")
+
+    model = run_command("lab --device 4GB --memory 1MB")
+    expect model.exit_code == 0 and model.stdout.contains("Built as a scale model")
+    expect not model.stdout.contains("Built at full size")
+  })
+}
+
+test "a winner that isn't built isn't said to be" with scenarios {
+  with_tool(() => {
+    skipped = run_command("lab --device 4MB --no-build")
+    expect skipped.exit_code == 0 and skipped.stdout.contains("Recommended")
+    expect not skipped.stdout.contains("Built")
+    expect run_command("lab --device 4MB --memory 1kB") == CommandResult {
+      exit_code: 3,
+      stdout: skipped.stdout,
+      stderr: "advisor: the winner wasn't built: that takes --memory 1MiB\n",
+    }
+  })
+}
+
 test "a wrong option exits with 2" with scenarios {
   with_tool(() => {
     for option in ["--block-size 1000", "--inline -1", "--pointers tree", "--records 0"] {

@@ -2,7 +2,9 @@
 import unicode { Align }
 import ./advice { Advice, Candidate, Choices }
 import ./forecast { Forecast, Resource }
-import ./space { Space }
+import ./geometry { Geometry }
+import ./space { Space, Usage }
+import ./trial { Trial }
 import ./units
 
 pub fn recommendation(forecast: Forecast) -> Text {
@@ -42,6 +44,33 @@ pub fn space_table(space: Space) -> Text {
   }
 
   unicode.format_table(rows, [:left, :right, :right])
+}
+
+pub fn trial_summary(passed: Trial, recommended: Geometry) -> Text {
+  built = passed.forecast.geometry
+  opening = if built == recommended {
+    "Built at full size."
+  } else {
+    "Built as a scale model, since the full size needs more --memory: "
+      + "{built.device_size.with_commas()} bytes, {built.records.with_commas()} records."
+  }
+
+  rows: List<List<Text>> = [
+    ["", "predicted", "measured"],
+    usage_row("days", passed, usage => usage.days),
+    usage_row("records", passed, usage => usage.records),
+    usage_row("blocks", passed, usage => usage.blocks),
+    usage_row("data bytes", passed, usage => usage.space.data()),
+    usage_row("overhead bytes", passed, usage => usage.space.overhead()),
+    usage_row("free bytes", passed, usage => usage.space.free),
+  ]
+  "{opening}\n{unicode.format_table(rows, [:left, :right, :right])}"
+    + "Every kind of overhead matches too, and one more day ran out of "
+    + "{resource_text(passed.refused_for)}."
+}
+
+fn usage_row(label: Str, passed: Trial, figure: fn(Usage) -> Int) -> List<Text> {
+  [label, figure(passed.forecast.usage).with_commas(), figure(passed.measured).with_commas()]
 }
 
 // Shows what each choice costs, by the best candidate that makes it.

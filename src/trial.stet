@@ -9,7 +9,6 @@ import ./workload { Workload }
 pub type Trial {
   pub readonly forecast: Forecast,
   pub readonly measured: Usage,
-  pub readonly files: Size,
   pub readonly refused_for: Resource,
 }
   claim @measured == @forecast.usage
@@ -55,7 +54,7 @@ pub fn run(forecast: Forecast, workload: Workload) -> Trial fails Mismatch {
 
   built.add_day(workload) catch resource {
     if not forecast.shortages().has(resource) { fail Mismatch.wrong_shortage(resource) }
-    return Trial { forecast, measured: found.usage, files: found.files, refused_for: resource }
+    return Trial { forecast, measured: found.usage, refused_for: resource }
   }
 
   fail Mismatch.extra_day

@@ -7,6 +7,6 @@ expect_text() {
 }
 
 printf '1000 folders name 4\n  5_000_000 files name 20 size 100\n' > billions
-"$PROGRAM" billions --device 1PB > out
+"$PROGRAM" billions --device 1PB --no-build > out
 expect_text '5,000,000,000 files'
 expect_text 'Recommended: '

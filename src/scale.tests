@@ -1,0 +1,48 @@
+import ./geometry as geometries { Layout, Scheme }
+import ./record_rule { RecordRule }
+import ./volume
+import ./workload
+
+const readings = "3 folders name 2\n  100 files name 20 size 180\n  1 file name 9 size 90kB"
+
+fn forecast_of(text: Str, device_size: Size, scheme: Scheme = :extents) -> Forecast {
+  layout = Layout { block_size: 512, inline_size: 224, scheme }
+  day = cost.of_day(layout, workload.parse(text))
+  Forecast.of(RecordRule.fitted.geometry(layout, device_size, day) else panic("it fits"), day)
+}
+
+test "a volume that fits in memory is built at full size" {
+  full_size = forecast_of(readings, 1 << 30)
+  expect to_fit(full_size, memory_needed(full_size)) == full_size
+  expect to_fit(full_size, memory_needed(full_size) - 1).geometry.device_size == 1 << 29
+}
+
+test "a model keeps the share of records, and stays within its memory" {
+  full_size = forecast_of(readings, 1 << 40, each(Scheme.all))
+  model = to_fit(full_size, 2_000_000)
+  factor = (1 << 40) / model.geometry.device_size
+  expect model.geometry.records == full_size.geometry.records.ceil_div(factor)
+
+  var built = volume.format(model.geometry)
+  loop {
+    built.add_day(workload.parse(readings)) catch _ { break }
+  }
+
+  expect 800_000 < built.disk.stored_blocks() * (512 + bytes_per_kept_block) <= 2_000_000
+}
+
+test "a day that's too large says how much memory would do" {
+  full_size = forecast_of("5_000_000_000 files name 20 size 100", 1 << 50)
+  _ = to_fit(full_size, 1 << 30) catch TooLarge { needed } {
+    expect to_fit(full_size, needed).usage.days == 1
+    expect to_fit(full_size, needed - 1) fails TooLarge { .. }
+    return
+  }
+
+  expect false
+}
+
+test "the largest volumes are scaled without overflow" {
+  text = each("1 file name 1 size 0", "{1 << 46} files name 255 size 1", "1 file name 1 size 63PiB")
+  expect to_fit(forecast_of(text, 1 << 56), 0) fails TooLarge { .. }
+}
