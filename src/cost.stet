@@ -83,18 +83,24 @@ fn Cost.add_folders(edit self, layout: Layout, count: Size, entries: Entries) {
 // Adds the pointer blocks of `count` records, each of which has this many blocks and extents.
 fn Cost.add_pointers(edit self, layout: Layout, count: Size, blocks: Size, extents: Size) {
   match layout.scheme {
-    :indirect => if indirect_blocks(layout, blocks) is some(each_record) {
-      @pointer_blocks += count * each_record
-    } else {
-      @is_out_of_reach = true
+    :indirect => {
+      @pointer_blocks += count * indirect_blocks(layout, blocks)
+      if blocks > indirect_reach(layout) { @is_out_of_reach = true }
     }
     :extents => @pointer_blocks += count * extent_tree_blocks(layout, extents)
     :chain => {}  // Its table is set aside when the volume is formatted.
   }
 }
 
-// Returns none if even the deepest tree can't reach the last of the blocks.
-fn indirect_blocks(layout: Layout, blocks: Size) -> Size? {
+// Returns the most blocks that one record can have.
+fn indirect_reach(layout: Layout) -> Int {
+  var total: Int = layout.direct_pointers()
+  for depth in 1..=indirect_levels { total += layout.pointers_per_block().pow(depth) }
+  total
+}
+
+// Counts the pointer blocks for as many of the blocks as are within reach.
+fn indirect_blocks(layout: Layout, blocks: Size) -> Size {
   var left = blocks - layout.direct_pointers(), total = 0, reach = 1
   for depth in 1..=indirect_levels {
     if left <= 0 { break }
@@ -108,7 +114,7 @@ fn indirect_blocks(layout: Layout, blocks: Size) -> Size? {
     left -= reach
   }
 
-  if left > 0 { none } else { total }
+  total
 }
 
 fn extent_tree_blocks(layout: Layout, extents: Size) -> Size {

@@ -34,7 +34,8 @@ test "indirect blocks, at the edge of each level" {
   expect [5, 6, single].map(n => indirect_blocks(layout, n)) == [0, 1, 1]
   expect [single + 1, double].map(n => indirect_blocks(layout, n)) == [3, 130]
   expect [double + 1, triple].map(n => indirect_blocks(layout, n)) == [133, 130 + 1 + 128 + 16_384]
-  expect indirect_blocks(layout, triple + 1) is none
+  expect indirect_reach(layout) == triple
+  expect indirect_blocks(layout, triple + 1) == indirect_blocks(layout, triple)
 }
 
 test "extent blocks, at the edge of each level" {

@@ -106,6 +106,13 @@ test "a file that's too long for its pointers is refused for that" {
   expect trial.measured.days == 0 and trial.refused_for == :reach
 }
 
+test "a file that's too long can run out of blocks before it runs out of pointers" {
+  longest = (5 + 128 + 128 * 128 + 128 * 128 * 128) * 512
+  trial =
+    built("1 file name 1 size {longest + 1}", small(:indirect), longest + 500_000, :exactly(9))
+  expect trial.refused_for == :blocks and trial.forecast.shortages() == [:blocks, :reach]
+}
+
 test "deep folders need no stack" {
   text = List.filled_by(1000, depth => "{" ".repeat(depth)}1 folder name 1").join("\n")
   expect built(text, small(:extents, 32), 100_000, :fitted).measured.records == 1002
