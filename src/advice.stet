@@ -1,4 +1,5 @@
 // Tries every combination of the choices, and picks the one that holds the most days.
+import parallel
 import ./cost
 import ./forecast { Forecast }
 import ./geometry { BlockSize, Layout, Scheme }
@@ -45,9 +46,11 @@ pub fn Advice.of(candidates: [Candidate]) -> Advice? {
 
 // Returns a candidate for each combination that the device can be formatted with.
 pub fn try_all(choices: Choices, workload: Workload, device_size: Size) -> List<Candidate> {
+  // Only this reads the workload's lines, and it's nearly all of the work if there are many.
+  costs = parallel.map(choices.layouts(), layout => (layout, cost.of_day(layout, workload)))
+
   var candidates = List<Candidate>()
-  for layout in choices.layouts() {
-    day = cost.of_day(layout, workload)
+  for (layout, day) in costs {
     for rule in choices.record_rules {
       if rule.geometry(layout, device_size, day) is some(geometry) {
         candidates.push(Candidate { rule, forecast: Forecast.of(geometry, day) })

@@ -1,12 +1,29 @@
 #!/bin/sh
-# Runs the built program, $PROGRAM, in an empty folder.
+# Runs the built program, $PROGRAM, at its real size, in an empty folder.
 set -eu
 
 expect_text() {
   grep -qF -- "$1" out || { echo "expected '$1', but got: $(cat out)"; exit 1; }
 }
 
+# Visiting each of these files, for each candidate, would take hours.
 printf '1000 folders name 4\n  5_000_000 files name 20 size 100\n' > billions
-"$PROGRAM" billions --device 1PB --no-build > out
+timeout 20 "$PROGRAM" billions --device 1PB --no-build > out
 expect_text '5,000,000,000 files'
+expect_text 'It holds 701 days.'
+
+# A histogram with a line for each size, on the largest device.
+awk 'BEGIN { for (size = 1; size <= 200000; size++) print "50000 files name 20 size " size }' > sizes
+timeout 60 "$PROGRAM" sizes --device 64PiB --no-build > out
+expect_text '10,000,000,000 files'
 expect_text 'Recommended: '
+
+# The program exits with 4 unless the volume that it built is exactly as forecast.
+printf '40 folders name 12\n  9000 files name 28 size 180\n  3 files name 16 size 30MB\n' > lab
+for scheme in extents indirect chain; do
+  "$PROGRAM" lab --device 16GB --pointers "$scheme" > out
+  expect_text 'Built at full size.'
+done
+
+"$PROGRAM" lab --device 4TB --memory 500MB > out
+expect_text 'Built as a scale model'
