@@ -11,8 +11,8 @@ pub fn recommendation(forecast: Forecast) -> Text {
   geometry = forecast.geometry
   usage = forecast.usage
   "Recommended: {geometry.layout.description()}\n"
-    + "It holds {days_text(usage.days)}. On day {(usage.days + 1).with_commas()} it runs out of "
-    + "{shortage_text(forecast)}.\n"
+    + "It holds {units.counted(usage.days, "day")}. "
+    + "On day {(usage.days + 1).with_commas()} it runs out of {shortage_text(forecast)}.\n"
     + "Records used: {share_text(usage.records, geometry.records)}\n"
     + "Blocks used: {share_text(usage.blocks, geometry.heap_blocks)}\n"
 }
@@ -51,8 +51,8 @@ pub fn trial_summary(passed: Trial, recommended: Geometry) -> Text {
   opening = if built == recommended {
     "Built at full size."
   } else {
-    "Built as a scale model, since the full size needs more --memory: "
-      + "{built.device_size.with_commas()} bytes, {built.records.with_commas()} records."
+    "Built as a scale model, of {built.device_size.with_commas()} bytes and "
+      + "{built.records.with_commas()} records.\nThe full size would take more --memory."
   }
 
   rows: List<List<Text>> = [
@@ -139,10 +139,6 @@ table resource_text(resource: Resource) -> Str {
 
 fn shortage_text(forecast: Forecast) -> Text {
   forecast.shortages().map(resource => resource_text(resource)).join(" and ")
-}
-
-fn days_text(days: Size) -> Text {
-  "{days.with_commas()} {if days == 1 { "day" } else { "days" }}"
 }
 
 fn share_text(part: Size, whole: Size) -> Text {

@@ -29,6 +29,11 @@ pub fn parse_size(text: Str) -> Size? {
   Size.of(try number.checked_mul(unit.bytes))
 }
 
+// Writes a count with its noun, as in "1 day" or "1,293 days".
+pub fn counted(count: Size, noun: Str) -> Text {
+  "{count.with_commas()} {noun}{if count == 1 { "" } else { "s" }}"
+}
+
 // Writes a size exactly, in the largest unit that divides it.
 pub fn size_text(size: Size) -> Text {
   var best = Unit.byte

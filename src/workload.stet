@@ -4,7 +4,7 @@
 //   24 folders name 7
 //     5000 files name 28 size 180
 //     2 files name 12 size 40MiB
-import ./units
+import ./units { counted }
 
 // A folder's entry has one byte for the length of its name.
 pub type NameSize = Int where 1 <= it <= 255
@@ -133,5 +133,5 @@ fn Workload.add(edit self, parent: Size, line: Line) -> Size? {
 }
 
 pub fn Workload.summary(self) -> Text {
-  "{@files.with_commas()} files, {@folders.with_commas()} folders, {@bytes.with_commas()} bytes"
+  [counted(@files, "file"), counted(@folders, "folder"), counted(@bytes, "byte")].join(", ")
 }

@@ -54,3 +54,7 @@ test "a day that no device could hold is refused before it overflows" {
   expect parse("{1 << 50} folders name 1") fails :line(1, :too_large)
   expect parse("{1 << 40} folders name 1\n {1 << 40} folders name 1") fails :line(2, :too_large)
 }
+
+test "the summary counts in the singular and the plural" {
+  expect parse("1 file name 1 size 2kB").summary() == "1 file, 1 folder, 2,000 bytes"
+}
