@@ -60,6 +60,14 @@ test "the report says what runs out first" with scenarios {
   })
 }
 
+test "a file that's too long for a scheme is reported as that" with scenarios {
+  with_tool(() => {
+    one_layout = "- --device 1TB --block-size 512 --inline 0 --pointers indirect --records fitted"
+    result = run_command(one_layout, input: "1 file name 1 size 2GiB")
+    expect result.exit_code == 1 and result.stdout.contains("  pointers\n")
+  })
+}
+
 test "--all ranks each candidate once" with scenarios {
   with_tool(() => {
     choices = "--block-size 1KiB --block-size 1024 --inline 0 --inline 200 --records fitted"

@@ -126,3 +126,22 @@ test "a forecast for another workload doesn't pass" {
   expect run(forecast, workloads.parse("2 files name 8 size 900")) fails :usage(_, _)
   expect run(forecast, workloads.parse("3 files name 9 size 900")) fails :ran_out(3, :records)
 }
+
+test "a mismatch shows both sets of figures" {
+  forecast = forecast_of("1 file name 9 size 900", small(:extents), 100_000, :exactly(3))
+    else panic("it can be formatted")
+  _ = run(forecast, workloads.parse("1 file name 9 size 901")) catch e {
+    expect "{e}".contains("data_in_blocks: 900") and "{e}".contains("data_in_blocks: 901")
+    return
+  }
+
+  expect false
+}
+
+test "a forecast that promises too few days, or the wrong shortage, doesn't pass" {
+  forecast = forecast_of("9 files name 1 size 0", small(:extents), 100_000, :exactly(5))
+    else panic("it can be formatted")
+  expect forecast.usage.days == 0
+  expect run(forecast, workloads.parse("1 file name 1 size 0")) fails :extra_day
+  expect run(forecast, workloads.parse("1 file name 1 size 1MB")) fails :wrong_shortage(:blocks)
+}
