@@ -11,6 +11,9 @@ import ./trial
 import ./units { ByteSize }
 import ./workload { Workload }
 
+// A list of this many is no longer than a list of the best for each choice would be.
+const few_candidates = 12
+
 type BlockOption = ByteSize
   where BlockSize.of(it.bytes) is not none, "must be a power of two from 512 to 1MiB"
 
@@ -77,10 +80,11 @@ fn main() -> u8 {
     "no candidate can be formatted: a record has to fit in a block, and the tables on the device",
   )
 
+  lists_all = options.all or tried.size <= few_candidates
   Console.print("Each day: {day.summary()}")
   Console.print("Candidates tried: {tried.size}\n")
   Console.print(
-    if options.all { report.ranking(tried) } else { report.best_for_each_choice(tried, choices) }
+    if lists_all { report.ranking(tried) } else { report.best_for_each_choice(tried, choices) }
   )
   if best.winner.days() == 0 { return stop(:no_fit, "no candidate holds a whole day") }
 

@@ -78,6 +78,16 @@ test "--all ranks each candidate once" with scenarios {
   })
 }
 
+test "many candidates are summed up by choice, unless --all is given" with scenarios {
+  with_tool(() => {
+    expect run_command("lab --device 4MB").stdout.lines()[3].starts_with("Best with")
+    expect run_command("lab --device 4MB --all").stdout.lines()[3].starts_with("Rank")
+
+    few = run_command("lab --device 4MB --block-size 512 --inline 0")
+    expect few.stdout.lines()[3].starts_with("Rank")
+  })
+}
+
 test "a device that holds no day exits with 1, and nothing is recommended" with scenarios {
   with_tool(() => {
     result = run_command("lab --device 100kB")
