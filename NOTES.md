@@ -16,3 +16,20 @@
    I was told.
 5. Comparing candidates takes no longer for billions of files than for a few.
 6. I'm never told that a volume was built and checked unless it was.
+
+## Other rules that a user would notice
+- Only space is weighed, and not speed, so small blocks often win. On a disk with 4 KiB sectors,
+  name the block sizes that it can use.
+- Of two candidates that hold as many days, the winner has more room left in the fuller of its
+  records and blocks. After that, it's the one that was tried first.
+- If records and blocks run out on the same day, both are named. "Pointers" run out when a file or
+  folder is longer than the indirect scheme can describe.
+- A combination that can't be formatted is left out, and isn't counted as tried.
+- Twelve candidates or fewer are listed in full, even without `--all`.
+- Each day has its own folder in the root, with a name of 10 bytes. It counts among the day's folders.
+- A folder's entries are packed in the order of the workload's lines, which can change its blocks.
+- Only the lengths of names matter. They aren't checked for whether they could all be different.
+- The indirect and chain schemes reach 2^32 blocks. The rest of a larger device is overhead.
+- Unused records are overhead, and not free space. "Blocks used" leaves out the bitmaps and tables.
+- A number can have underscores, but no points or commas, since `1.000` could mean two things.
+- Percentages are rounded down.
