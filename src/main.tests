@@ -26,6 +26,62 @@ test "a workload that can't be read exits with 2" with scenarios {
   })
 }
 
+// forecast.tests works out this volume by hand. Under the chain scheme, its table takes a block.
+test "the whole report of a small volume" with scenarios {
+  with_tool(() => {
+    result = run_command(
+      "- --device 20487 --block-size 512 --inline 96 --records 26",
+      input: "2 files name 3 size 50\n1 file name 7 size 600",
+    )
+    expect result.exit_code == 0 and result.stderr == ""
+    expect result.stdout == """
+      Each day: 3 files, 1 folder, 700 bytes
+      Candidates tried: 3
+
+      Rank  days  block  inline  pointers  records   used  blocks used  runs out of
+      1        6   512B      96  extents        26  96.1%        43.3%  records
+      2        6   512B      96  indirect       26  96.1%        43.3%  records
+      3        6   512B      96  chain          26  96.1%        44.8%  records
+
+      Recommended: 512B blocks, 128-byte records with 96 bytes inline, extents
+      It holds 6 days. On day 7 it runs out of records.
+      Records used: 25 of 26 (96.1%)
+      Blocks used: 13 of 30 (43.3%)
+
+                                     bytes   share
+      Data                           4,200   20.5%
+        in blocks                    3,600   17.5%
+        inline                         600    2.9%
+      Overhead                       7,583   37.0%
+        superblock                     512    2.4%
+        block bitmap                   512    2.4%
+        record bitmap                  512    2.4%
+        chain table                      0    0.0%
+        records in use               2,360   11.5%
+        unused records                 128    0.6%
+        padding between records        256    1.2%
+        folder entries                 354    1.7%
+        slack in folders' blocks       398    1.9%
+        pointer blocks                   0    0.0%
+        slack in files' blocks       2,544   12.4%
+        past the last usable block       7    0.0%
+      Free                           8,704   42.4%
+      Device                        20,487  100.0%
+
+      Built at full size.
+                      predicted  measured
+      days                    6         6
+      records                25        25
+      blocks                 13        13
+      data bytes          4,200     4,200
+      overhead bytes      7,583     7,583
+      free bytes          8,704     8,704
+      Every kind of overhead matches too, and one more day ran out of records.
+
+      """
+  })
+}
+
 // Returns the number on the line of the report that has this label.
 fn bytes_of(report_text: Str, label: Str) -> Int {
   line = report_text.lines().first_where(each => each.starts_with("{label}  "))
@@ -107,6 +163,28 @@ test "the winner is built, and the report says at what size" with scenarios {
     model = run_command("lab --device 4GB --memory 1MB")
     expect model.exit_code == 0 and model.stdout.contains("Built as a scale model")
     expect not model.stdout.contains("Built at full size")
+  })
+}
+
+test "a scale model's figures are those of a device of that size" with scenarios {
+  with_tool(() => {
+    one_layout = "lab --block-size 512 --inline 224 --pointers extents"
+    model = run_command("{one_layout} --device 64MB --records 8000 --memory 1MB").stdout
+    small = run_command("{one_layout} --device 16MB --records 2000").stdout
+    (_, some(figures)) = small.cut_text("Built at full size.\n") else panic("it was built")
+    expect model.contains("It holds 38 days.")
+    expect model.ends_with(
+      "Built as a scale model, of 16,000,000 bytes and 2,000 records.\n"
+        + "The full size would take more --memory.\n{figures}"
+    )
+  })
+}
+
+test "the build says what the extra day ran out of" with scenarios {
+  with_tool(() => {
+    (records, resource) = each((500, "records"), (15_000, "blocks"))
+    expect run_command("lab --device 4MB --block-size 512 --inline 224 --records {records}").stdout
+      .ends_with("one more day ran out of {resource}.\n")
   })
 }
 

@@ -145,9 +145,18 @@ fn share_text(part: Size, whole: Size) -> Text {
   "{part.with_commas()} of {whole.with_commas()} ({percent(part, whole)})"
 }
 
-// Rounds down, so that 100.0% means all of it.
-fn percent(part: Int, whole: Int) -> Text {
+fn percent(part: Size, whole: Size) -> Text {
   if whole == 0 { return "-" }
-  tenths = i128(part) * 1000 / whole
+  tenths = thousandths(part, whole)
   "{tenths / 10}.{tenths % 10}%"
+}
+
+fn thousandths(part: Size, whole: Size) -> i128 {
+  require whole > 0
+
+  // A share is rounded down, so 100.0% means all of it.
+  claim result * whole <= part * 1000 < (result + 1) * whole
+  claim (result >= 1000) == (part >= whole)
+
+  i128(part) * 1000 / whole
 }
