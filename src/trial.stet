@@ -1,8 +1,9 @@
 // Puts a forecast to the test, by building the volume and measuring it.
-import ./audit { Damage }
+import ./audit { Audit, Damage }
+import ./disk { Disk }
 import ./forecast { Forecast, Resource }
 import ./space { Usage }
-import ./volume
+import ./volume { Volume }
 import ./workload { Workload }
 
 // Only `run` makes one of these, so a report can't speak of a build that didn't pass.
@@ -12,6 +13,7 @@ pub type Trial {
   pub readonly refused_for: Resource,
 }
   claim @measured == @forecast.usage
+  claim @forecast.shortages().has(@refused_for)
 
 // Each of these is a bug in this program.
 pub type Mismatch =
@@ -38,13 +40,43 @@ Mismatch is Shown {
 pub fn run(forecast: Forecast, workload: Workload) -> Trial fails Mismatch {
   claim if succeeds { result.forecast == forecast }
 
-  days = forecast.usage.days
+  // A trial passes only if a volume of this geometry was read back, and had the workload's files.
+  claim before volume.format(geometry) { geometry == forecast.geometry }
+  claim if succeeds {
+    any audit.measure(_) returned found {
+      result.measured == found.usage and has_days_of(found, workload, forecast.usage.days)
+    }
+  }
+
+  // It took each day that was forecast, and refused the next.
+  claim if succeeds { Volume.add_day.calls.size == forecast.usage.days + 1 }
+  claim if succeeds { Volume.add_day failed _ }
+
   var built = volume.format(forecast.geometry)
-  for day in 1..=days {
+  for day in 1..=forecast.usage.days {
     built.add_day(workload) catch resource { fail Mismatch.ran_out(day, resource) }
   }
 
-  found = audit.measure(built.disk) catch damage { fail Mismatch.damaged(damage) }
+  measured = check(built.disk, forecast, workload)
+  built.add_day(workload) catch resource {
+    if not forecast.shortages().has(resource) { fail Mismatch.wrong_shortage(resource) }
+    return Trial { forecast, measured, refused_for: resource }
+  }
+
+  fail Mismatch.extra_day
+}
+
+spec fn has_days_of(found: Audit, workload: Workload, days: Int) -> Bool {
+  found.files == days * workload.files
+    and found.usage.records == 1 + days * workload.folders + found.files
+    and found.usage.space.data() == days * workload.bytes
+}
+
+// Returns what's measured on a filled disk. The forecast and the builder could both misread the
+// workload in the same way, so the disk is compared with the workload's totals too.
+fn check(disk: Disk, forecast: Forecast, workload: Workload) -> Usage fails Mismatch {
+  days = forecast.usage.days
+  found = audit.measure(disk) catch damage { fail Mismatch.damaged(damage) }
   if found.usage != forecast.usage { fail Mismatch.usage(forecast.usage, found.usage) }
   if found.files != days * workload.files
       or found.usage.records != 1 + days * (workload.files + workload.folders)
@@ -52,10 +84,5 @@ pub fn run(forecast: Forecast, workload: Workload) -> Trial fails Mismatch {
     fail Mismatch.contents
   }
 
-  built.add_day(workload) catch resource {
-    if not forecast.shortages().has(resource) { fail Mismatch.wrong_shortage(resource) }
-    return Trial { forecast, measured: found.usage, refused_for: resource }
-  }
-
-  fail Mismatch.extra_day
+  found.usage
 }

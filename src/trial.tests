@@ -145,3 +145,45 @@ test "a forecast that promises too few days, or the wrong shortage, doesn't pass
   expect run(forecast, workloads.parse("1 file name 1 size 0")) fails :extra_day
   expect run(forecast, workloads.parse("1 file name 1 size 1MB")) fails :wrong_shortage(:blocks)
 }
+
+// Two days fit. The root is record 0, the first day 1, and its files 2 and 3.
+const two_files = "1 file name 9 size 900\n1 file name 9 size 0"
+
+fn two_days() -> (Forecast, Disk) {
+  forecast =
+    forecast_of(two_files, small(:extents), 100_000, :exactly(8)) else panic("it can be formatted")
+  var filled = volume.format(forecast.geometry)
+  for _ in 0..2 { filled.add_day(workloads.parse(two_files)) }
+  (forecast, filled.disk)
+}
+
+test "a volume that's as forecast doesn't pass unless it has the workload's files" {
+  (forecast, disk) = two_days()
+  expect check(disk, forecast, workloads.parse(two_files)) == forecast.usage
+
+  // Each of these differs in just one of its files, its records and its bytes.
+  other = each(
+    "1 file name 9 size 900\n1 folder name 9",
+    "{two_files}\n1 folder name 9",
+    "1 file name 9 size 900\n1 file name 9 size 1",
+  )
+  expect check(disk, forecast, workloads.parse(other)) fails :contents
+}
+
+test "a damaged volume doesn't pass" {
+  (forecast, sound) = two_days()
+  var disk = copy sound
+  disk.set_bits(1, 100, 1)
+  expect check(disk, forecast, workloads.parse(two_files)) fails :damaged(:block_bitmap)
+}
+
+test "each mismatch says what went wrong" {
+  (mismatch, text) = each(
+    (Mismatch.ran_out(3, :blocks), "it ran out of blocks early, on day 3"),
+    (Mismatch.damaged(:bad_entry), "a folder's entry is cut short"),
+    (Mismatch.contents, "it doesn't hold the workload's files"),
+    (Mismatch.extra_day, "it holds a day more than was forecast"),
+    (Mismatch.wrong_shortage(:records), "it ran out of records, which wasn't forecast"),
+  )
+  expect "{mismatch}" == text
+}
