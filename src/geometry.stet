@@ -93,8 +93,35 @@ pub type Geometry {
   claim @table_blocks * @layout.records_per_block() >= @records
   claim if @layout.scheme is :chain { @chain_blocks * @layout.block_size >= @blocks * pointer_size }
 
+  // Nor does one have a block to spare, and no block that could be used is left out. A build can't
+  // show this, since the builder is given the same dimensions as the forecast.
+  claim (@block_bitmap_blocks - 1) * @layout.block_size * 8 < @blocks
+  claim (@record_bitmap_blocks - 1) * @layout.block_size * 8 < @records
+  claim (@table_blocks - 1) * @layout.records_per_block() < @records
+  claim if @layout.scheme is :chain {
+    (@chain_blocks - 1) * @layout.block_size < @blocks * pointer_size
+  } else {
+    @chain_blocks == 0
+  }
+  claim (@blocks + 1) * @layout.block_size > @device_size or @blocks == @layout.scheme.max_blocks
+
+pub spec fn Geometry.is_on(self, layout: Layout, device_size: Size) -> Bool {
+  @layout == layout and @device_size == device_size
+}
+
 // Returns none if the device is too small to be formatted this way.
 pub fn Geometry.of(layout: Layout, device_size: Size, records: RecordCount) -> Geometry? {
+  claim if result is some(volume) {
+    volume.is_on(layout, device_size) and volume.records == records
+  }
+
+  // It's refused only if no volume has that many records, and fewer never leave a smaller heap.
+  claim every other: Geometry {
+    if other.is_on(layout, device_size) and other.records >= records {
+      result is some(volume) and volume.heap_blocks >= other.heap_blocks
+    }
+  }
+
   block_size = layout.block_size
   blocks = min(device_size / block_size, layout.scheme.max_blocks)
   block_bitmap_blocks = blocks.ceil_div(block_size * 8)
@@ -103,6 +130,17 @@ pub fn Geometry.of(layout: Layout, device_size: Size, records: RecordCount) -> G
   chain_blocks = chain_size.ceil_div(block_size)
   table_blocks = records.ceil_div(layout.records_per_block())
   fixed_blocks = 1 + block_bitmap_blocks + record_bitmap_blocks + chain_blocks + table_blocks
+  prove every other: Geometry {
+    if other.is_on(layout, device_size) and other.records >= records {
+      other.blocks == blocks and other.heap_blocks <= blocks - fixed_blocks
+    }
+  } by {
+    prove other.blocks == blocks
+    prove other.block_bitmap_blocks >= block_bitmap_blocks
+    prove other.record_bitmap_blocks >= record_bitmap_blocks
+    prove other.chain_blocks >= chain_blocks
+    prove other.table_blocks >= table_blocks
+  }
 
   Geometry {
     layout,
