@@ -24,6 +24,43 @@ pub type Workload {
   pub readonly folders: Size,
   pub readonly bytes: Size,
 }
+  // The totals count every copy of every shape.
+  claim @folders == @shapes.sum(shape => shape.copies)
+  claim @files == @shapes.sum(shape => shape.copies * shape.groups.sum(group => group.files()))
+  claim @bytes == @shapes.sum(shape => shape.copies * shape.groups.sum(group => group.bytes()))
+
+  // The forecast multiplies by `copies`, while the builder walks down from the day's folder. They
+  // agree, since a shape has a copy for each folder of that shape in the shapes before it.
+  claim @shapes.size > 0 and @shapes[0].copies == 1
+  claim every at in 1..@shapes.size { @shapes[at].copies == folders_of_shape(@shapes, at) }
+  claim every at, shape in @shapes {
+    every group in shape.groups {
+      if group.content is :folders(inner) { at < inner < @shapes.size }
+    }
+  }
+
+  // Every group stands for something that's really there.
+  claim every shape in @shapes {
+    every group in shape.groups { shape.copies > 0 and group.count > 0 }
+  }
+
+pub spec fn Group.files(self) -> Int {
+  if @content is :files(_) { @count } else { 0 }
+}
+
+pub spec fn Group.bytes(self) -> Int {
+  if @content is :files(size) { @count * size } else { 0 }
+}
+
+spec fn folders_of_shape(shapes: [Shape], at: Int) -> Int {
+  shapes.sum(shape => shape.copies * shape.folders_of(at))
+}
+
+spec fn Shape.folders_of(self, at: Int) -> Int { @groups.sum(group => group.folders_of(at)) }
+
+spec fn Group.folders_of(self, at: Int) -> Int {
+  if @content is :folders(inner) and inner == at { @count } else { 0 }
+}
 
 pub table Problem | message: LogLine {
   bad_form        | "expected `COUNT files name LENGTH size SIZE` or `COUNT folders name LENGTH`"
@@ -114,6 +151,10 @@ fn Workload.add(edit self, parent: Size, line: Line) -> Size? {
   total = @shapes[parent].copies.checked_mul(line.count) else fail Problem.too_large
   if total > max_items - @files - @folders { fail Problem.too_large }
 
+  spec before = @shapes
+  prove every shape in before { shape.folders_of(before.size) == 0 }
+  prove folders_of_shape(before, before.size) == 0
+
   content: Content = if line.file_size is some(size) {
     @bytes = Size.of(i128(total) * size + @bytes) else fail Problem.too_large
     @files += total
@@ -127,6 +168,16 @@ fn Workload.add(edit self, parent: Size, line: Line) -> Size? {
   // A histogram may have empty bins. They mustn't count as, say, a file that's too large.
   if total > 0 {
     @shapes[parent].groups.push(Group { count: line.count, name_size: line.name_size, content })
+  }
+
+  // The new group is the only one that names the new shape.
+  prove every at in 1..@shapes.size {
+    folders_of_shape(@shapes, at)
+      == folders_of_shape(before, at) + if at == before.size { total } else { 0 }
+  } by {
+    prove @shapes[parent].folders_of(at)
+      == before[parent].folders_of(at)
+        + if at == before.size and total > 0 { line.count } else { 0 }
   }
 
   if content is :folders(shape) { shape } else { none }

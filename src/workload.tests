@@ -38,6 +38,7 @@ test "a mistake is reported with its line" {
   expect parse("5.000 files name 1 size 1") fails :line(1, :bad_count)
   expect parse("1 file name 0 size 1") fails :line(1, :bad_name)
   expect parse("1 folder name 256") fails :line(1, :bad_name)
+  expect parse("1 folder name logs") fails :line(1, :bad_name)
   expect parse("1 file name 1 size 4K") fails :line(1, :bad_size)
 }
 
@@ -57,4 +58,58 @@ test "a day that no device could hold is refused before it overflows" {
 
 test "the summary counts in the singular and the plural" {
   expect parse("1 file name 1 size 2kB").summary() == "1 file, 1 folder, 2,000 bytes"
+}
+
+type Few = Int where 0 <= it <= 3
+type Step = files(Few, NameSize, u16) | open(Few, NameSize) | close
+type Steps = List<Step> where it.size <= 16
+
+// Lists each group by the lengths of the names on its path, with how many a day has in all.
+fn Workload.listing(self, shape: Size = 0, folder: Str = "") -> List<(Text, Int)> {
+  var listing = List<(Text, Int)>()
+  for group in @shapes[shape].groups {
+    path = "{folder}/{group.name_size}"
+    total = @shapes[shape].copies * group.count
+    match group.content {
+      :files(size) => listing.push(("{path} of {size}", total))
+      :folders(inner) => {
+        listing.push((path, total))
+        listing.append(@listing(inner, path))
+      }
+    }
+  }
+
+  listing
+}
+
+test "each line is read into the folder that it's indented under" (steps: Steps) {
+  var text = "", expected = List<(Text, Int)>(), open = List<(NameSize, Few)>()
+  for step in steps {
+    var folder = "", copies = 1
+    for (name, count) in open {
+      folder.add("/{name}")
+      copies *= count
+    }
+
+    indent = "  ".repeat(open.size)
+    match step {
+      :files(count, name, size) => {
+        text.add("{indent}{count} files name {name} size {size}\n")
+        expected.push(("{folder}/{name} of {size}", copies * count))
+      }
+      :open(count, name) => {
+        text.add("{indent}{count} folders name {name}\n")
+        expected.push(("{folder}/{name}", copies * count))
+        open.push((name, count))
+      }
+      :close => _ = open.pop()
+    }
+  }
+
+  expected.retain(((_, total)) => total > 0)
+  if expected.is_empty() {
+    expect parse(text) fails :empty
+  } else {
+    expect parse(text).listing() == expected
+  }
 }
