@@ -1,6 +1,9 @@
 // What files and folders take up under a layout. It's all arithmetic on counts, so the work depends
 // on how many lines a workload has, and not on how many files.
+part proofs/cost
+
 import ./geometry { Layout, day_name_size, entry_header_size, indirect_levels, max_extent_blocks }
+import ./needs { Packing }
 import ./workload { NameSize, Workload }
 
 pub data Cost {
@@ -94,6 +97,8 @@ fn Cost.add_pointers(edit self, layout: Layout, count: Size, blocks: Size, exten
 
 // Returns the most blocks that one record can have.
 fn indirect_reach(layout: Layout) -> Int {
+  claim result == needs.indirect_reach(layout)
+
   var total: Int = layout.direct_pointers()
   for depth in 1..=indirect_levels { total += layout.pointers_per_block().pow(depth) }
   total
@@ -101,6 +106,8 @@ fn indirect_reach(layout: Layout) -> Int {
 
 // Counts the pointer blocks for as many of the blocks as are within reach.
 fn indirect_blocks(layout: Layout, blocks: Size) -> Size {
+  claim result == needs.indirect_blocks(layout, blocks)
+
   var left = blocks - layout.direct_pointers(), total = 0, reach = 1
   for depth in 1..=indirect_levels {
     if left <= 0 { break }
@@ -118,8 +125,12 @@ fn indirect_blocks(layout: Layout, blocks: Size) -> Size {
 }
 
 fn extent_tree_blocks(layout: Layout, extents: Size) -> Size {
+  claim result == needs.extent_blocks(layout, extents)
+
   var level = extents, total = 0
   while level > layout.extents_per_body() {
+    invariant total + needs.extent_blocks(layout, level) == needs.extent_blocks(layout, extents)
+
     level = level.ceil_div(layout.extents_per_block())
     total += level
   }
@@ -130,10 +141,16 @@ fn extent_tree_blocks(layout: Layout, extents: Size) -> Size {
 // A folder's entries, packed in order. `room` is what's left of the last block.
 data Entries { bytes: Int = 0, blocks: Size = 0, room: Size = 0 }
 
+spec fn Entries.packing(self) -> Packing { Packing { bytes: @bytes, blocks: @blocks, room: @room } }
+
 fn Entries.add(edit self, layout: Layout, count: Size, name_size: NameSize) {
+  claim @packing() == (old self).packing().with_entries(layout, count, name_size)
+
   size = entry_header_size + name_size
+  spec before = @packing()
   @bytes += count * size
   if count * size <= @room {
+    proof entries_that_fit(before, layout, count, name_size)
     @room -= count * size
     return
   }
@@ -141,6 +158,8 @@ fn Entries.add(edit self, layout: Layout, count: Size, name_size: NameSize) {
   left = count - @room / size
   per_block = layout.block_size / size
   new_blocks = left.ceil_div(per_block)
+  in_last_block = left - (new_blocks - 1) * per_block
+  proof entries_that_spill(before, layout, count, name_size, new_blocks, in_last_block)
   @blocks += new_blocks
-  @room = layout.block_size - (left - (new_blocks - 1) * per_block) * size
+  @room = layout.block_size - in_last_block * size
 }
