@@ -3,8 +3,8 @@
 part proofs/cost
 
 import ./geometry { Layout, day_name_size, entry_header_size, indirect_levels, max_extent_blocks }
-import ./needs { Packing }
-import ./workload { NameSize, Workload }
+import ./needs { Needs, Packing }
+import ./workload { Group, NameSize, Shape, Workload }
 
 pub data Cost {
   records: Size = 0,
@@ -16,6 +16,20 @@ pub data Cost {
   entry_bytes_in_blocks: Int = 0,
   entry_bytes_inline: Int = 0,
   is_out_of_reach: Bool = false,  // A file or folder is longer than a record's pointers can reach.
+}
+
+pub spec fn Cost.needs(self) -> Needs {
+  Needs {
+    records: @records,
+    file_blocks: @file_blocks,
+    folder_blocks: @folder_blocks,
+    pointer_blocks: @pointer_blocks,
+    file_bytes_in_blocks: @file_bytes_in_blocks,
+    file_bytes_inline: @file_bytes_inline,
+    entry_bytes_in_blocks: @entry_bytes_in_blocks,
+    entry_bytes_inline: @entry_bytes_inline,
+    is_out_of_reach: @is_out_of_reach,
+  }
 }
 
 pub fn Cost.blocks(self) -> Int { @file_blocks + @folder_blocks + @pointer_blocks }
@@ -37,10 +51,24 @@ pub fn Cost.plus(self, count: Size, other: Cost) -> Cost {
 
 // Returns the cost of a day's folder and all that's in it, apart from its entry in the root.
 pub fn of_day(layout: Layout, workload: Workload) -> Cost {
+  claim result.needs() == needs.of_day(layout, workload)
+
+  // Whatever the layout, each file and folder has one record, and no byte is lost or counted twice.
+  claim result.records == workload.files + workload.folders
+  claim result.needs().file_bytes() == workload.bytes
+
+  proof totals_of_shapes(layout, workload.shapes)
   var cost = Cost {}
-  for shape in workload.shapes {
+  for shapes_done, shape in workload.shapes {
+    invariant cost.needs() == needs.of_shapes(layout, workload.shapes[..shapes_done])
+
+    spec earlier = cost.needs()
     var entries = Entries {}
-    for group in shape.groups {
+    for done, group in shape.groups {
+      invariant entries.packing() == needs.packed(layout, shape.groups[..done])
+      invariant cost.needs()
+        == earlier.plus(shape.copies, needs.of_files(layout, shape.groups[..done]))
+
       entries.add(layout, group.count, group.name_size)
       if group.content is :files(size) { cost.add_files(layout, shape.copies * group.count, size) }
     }
@@ -52,6 +80,8 @@ pub fn of_day(layout: Layout, workload: Workload) -> Cost {
 }
 
 pub fn of_root(layout: Layout, days: Size) -> Cost {
+  claim result.needs() == needs.of_root(layout, days)
+
   var entries = Entries {}, cost = Cost {}
   entries.add(layout, days, day_name_size)
   cost.add_folders(layout, 1, entries)
@@ -59,6 +89,9 @@ pub fn of_root(layout: Layout, days: Size) -> Cost {
 }
 
 fn Cost.add_files(edit self, layout: Layout, count: Size, size: Size) {
+  proved require count > 0
+  claim @needs() == (old self).needs().plus(count, needs.of_file(layout, size))
+
   @records += count
   if size <= layout.inline_size {
     @file_bytes_inline += count * size
@@ -72,6 +105,9 @@ fn Cost.add_files(edit self, layout: Layout, count: Size, size: Size) {
 }
 
 fn Cost.add_folders(edit self, layout: Layout, count: Size, entries: Entries) {
+  proved require count > 0 or entries.bytes == 0
+  claim @needs() == (old self).needs().plus(count, needs.of_folder(layout, entries.packing()))
+
   @records += count
   if entries.bytes <= layout.inline_size {
     @entry_bytes_inline += count * entries.bytes

@@ -42,3 +42,25 @@ proof fn entries_that_spill(
     entries_that_fit(start, layout, count - 1, name_size)
   }
 }
+
+proof fn totals_of_shapes(layout: Layout, shapes: [Shape]) {
+  spec total = needs.of_shapes(layout, shapes)
+  claim total.records
+    == shapes.sum(shape => shape.copies)
+      + shapes.sum(shape => shape.copies * shape.groups.sum(group => group.files()))
+  claim total.file_bytes()
+    == shapes.sum(shape => shape.copies * shape.groups.sum(group => group.bytes()))
+
+  if shapes.last() is some(shape) {
+    totals_of_shapes(layout, shapes[..shapes.size - 1])
+    totals_of_files(layout, shape.groups)
+  }
+}
+
+proof fn totals_of_files(layout: Layout, groups: [Group]) {
+  spec total = needs.of_files(layout, groups)
+  claim total.records == groups.sum(group => group.files())
+  claim total.file_bytes() == groups.sum(group => group.bytes())
+
+  if groups.size > 0 { totals_of_files(layout, groups[..groups.size - 1]) }
+}
