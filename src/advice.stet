@@ -47,12 +47,12 @@ pub fn Advice.of(candidates: [Candidate]) -> Advice? {
 // Returns a candidate for each combination that the device can be formatted with.
 pub fn try_all(choices: Choices, workload: Workload, device_size: Size) -> List<Candidate> {
   // Only this reads the workload's lines, and it's nearly all of the work if there are many.
-  costs = parallel.map(choices.layouts(), layout => (layout, cost.of_day(layout, workload)))
+  days = parallel.map(choices.layouts(), layout => cost.of_day(layout, workload))
 
   var candidates = List<Candidate>()
-  for (layout, day) in costs {
+  for day in days {
     for rule in choices.record_rules {
-      if rule.geometry(layout, device_size, day) is some(geometry) {
+      if rule.geometry(device_size, day) is some(geometry) {
         candidates.push(Candidate { rule, forecast: Forecast.of(geometry, day) })
       }
     }

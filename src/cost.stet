@@ -49,13 +49,17 @@ pub fn Cost.plus(self, count: Size, other: Cost) -> Cost {
   }
 }
 
-// Returns the cost of a day's folder and all that's in it, apart from its entry in the root.
-pub fn of_day(layout: Layout, workload: Workload) -> Cost {
-  claim result.needs() == needs.of_day(layout, workload)
+// The cost of a day's folder and all that's in it, apart from its entry in the root. Only `of_day`
+// makes one, so a cost can't be passed off as another layout's.
+pub type Day { pub readonly layout: Layout, pub readonly cost: Cost }
+  claim @cost.records >= 1
+
+pub fn of_day(layout: Layout, workload: Workload) -> Day {
+  claim result.layout == layout and result.cost.needs() == needs.of_day(layout, workload)
 
   // Whatever the layout, each file and folder has one record, and no byte is lost or counted twice.
-  claim result.records == workload.files + workload.folders
-  claim result.needs().file_bytes() == workload.bytes
+  claim result.cost.records == workload.files + workload.folders
+  claim result.cost.needs().file_bytes() == workload.bytes
 
   proof totals_of_shapes(layout, workload.shapes)
   var cost = Cost {}
@@ -76,7 +80,7 @@ pub fn of_day(layout: Layout, workload: Workload) -> Cost {
     cost.add_folders(layout, shape.copies, entries)
   }
 
-  cost
+  Day { layout, cost }
 }
 
 pub fn of_root(layout: Layout, days: Size) -> Cost {

@@ -12,7 +12,7 @@ test "a day, worked by hand" {
       30 files name 11 size 96
       1 file name 11 size 3000
     """)
-  expect of_day(small(:indirect, 96), day) == Cost {
+  expect of_day(small(:indirect, 96), day).cost == Cost {
     records: 1 + 2 + 62,
     file_blocks: 2 * 6,
     folder_blocks: 2 * 2,
@@ -22,8 +22,8 @@ test "a day, worked by hand" {
     entry_bytes_inline: 2 * 10,
   }
 
-  expect of_day(small(:indirect, 95), day).file_blocks == 2 * 6 + 60
-  expect of_day(small(:indirect), day).pointer_blocks == 2
+  expect of_day(small(:indirect, 95), day).cost.file_blocks == 2 * 6 + 60
+  expect of_day(small(:indirect), day).cost.pointer_blocks == 2
 }
 
 test "indirect blocks, at the edge of each level" {
@@ -59,7 +59,7 @@ test "packing a group at once is like packing its entries one by one" (groups: [
 test "the largest days don't overflow" {
   layout = Layout { block_size: each(512, 1 << 20), inline_size: 0, scheme: each(Scheme.all) }
   most = (1 << 50) - 1
-  expect of_day(layout, workloads.parse("{most} files name 255 size 64")).file_blocks == most
-  expect of_day(layout, workloads.parse("1 file name 1 size 64PiB")).is_out_of_reach
+  expect of_day(layout, workloads.parse("{most} files name 255 size 64")).cost.file_blocks == most
+  expect of_day(layout, workloads.parse("1 file name 1 size 64PiB")).cost.is_out_of_reach
     == (layout.scheme is :indirect and layout.block_size == 512)
 }

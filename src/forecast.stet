@@ -1,5 +1,5 @@
 // How many days a volume will hold, what will run out, and where its bytes will have gone by then.
-import ./cost { Cost }
+import ./cost { Cost, Day }
 import ./geometry { Geometry }
 import ./space { Space, Usage }
 
@@ -8,22 +8,25 @@ pub type Resource = records | blocks | reach
 
 pub type Forecast {
   pub readonly geometry: Geometry,
-  pub readonly day: Cost,
+  pub readonly day: Day,
   pub readonly usage: Usage,
 }
+  // The day's cost was worked out for this volume's own layout.
+  claim @day.layout == @geometry.layout
+
   // The days that are promised fit, and one more doesn't.
   claim holds(@geometry, @day, @usage.days)
   claim not holds(@geometry, @day, @usage.days + 1)
 
   // Every file and folder of those days has a record, and no more is used than the volume has.
-  claim @usage.days * @day.records < @usage.records <= @geometry.records
-  claim @usage.days * @day.blocks() <= @usage.blocks <= @geometry.heap_blocks
+  claim @usage.days * @day.cost.records < @usage.records <= @geometry.records
+  claim @usage.days * @day.cost.blocks() <= @usage.blocks <= @geometry.heap_blocks
 
   // Data, overhead and free space add up exactly to the size of the device.
   claim @usage.space.data() + @usage.space.overhead() + @usage.space.free == @geometry.device_size
 
-pub fn Forecast.of(geometry: Geometry, day: Cost) -> Forecast {
-  require day.records >= 1
+pub fn Forecast.of(geometry: Geometry, day: Day) -> Forecast {
+  proved require day.layout == geometry.layout
   claim result.geometry == geometry and result.day == day
 
   // Each day takes a record and so does the root, so there are fewer days than records.
@@ -44,24 +47,24 @@ pub fn Forecast.shortages(self) -> List<Resource> {
   Resource.all.filter(resource => lacks(@geometry, @day, @usage.days + 1, resource))
 }
 
-pub fn holds(geometry: Geometry, day: Cost, days: Size) -> Bool {
+pub fn holds(geometry: Geometry, day: Day, days: Size) -> Bool {
   not lacks(geometry, day, days, :records)
     and not lacks(geometry, day, days, :blocks)
     and not lacks(geometry, day, days, :reach)
 }
 
-fn lacks(geometry: Geometry, day: Cost, days: Size, resource: Resource) -> Bool {
+fn lacks(geometry: Geometry, day: Day, days: Size, resource: Resource) -> Bool {
   match resource {
-    :records => 1 + i128(days) * day.records > geometry.records
-    :blocks => i128(days) * day.blocks() + cost.of_root(geometry.layout, days).blocks()
+    :records => 1 + i128(days) * day.cost.records > geometry.records
+    :blocks => i128(days) * day.cost.blocks() + cost.of_root(geometry.layout, days).blocks()
       > geometry.heap_blocks
     :reach =>
-      days > 0 and (day.is_out_of_reach or cost.of_root(geometry.layout, days).is_out_of_reach)
+      days > 0 and (day.cost.is_out_of_reach or cost.of_root(geometry.layout, days).is_out_of_reach)
   }
 }
 
-fn usage_after(geometry: Geometry, day: Cost, days: Size) -> Usage {
-  used = cost.of_root(geometry.layout, days).plus(days, day)
+fn usage_after(geometry: Geometry, day: Day, days: Size) -> Usage {
+  used = cost.of_root(geometry.layout, days).plus(days, day.cost)
   Usage { days, records: used.records, blocks: used.blocks(), space: space_of(geometry, used) }
 }
 

@@ -1,6 +1,6 @@
 // Ways to choose how many records a volume is formatted with.
-import ./cost { Cost }
-import ./geometry { Geometry, Layout, RecordCount }
+import ./cost { Day }
+import ./geometry { Geometry, RecordCount }
 import ./units
 
 type Spacing = Size where it >= 1
@@ -32,34 +32,29 @@ pub RecordRule is FromText {
 }
 
 // Returns none if the device can't be formatted by this rule.
-pub fn RecordRule.geometry(self, layout: Layout, device_size: Size, day: Cost) -> Geometry? {
+pub fn RecordRule.geometry(self, device_size: Size, day: Day) -> Geometry? {
   records = match self {
-    :fitted => fitted_count(layout, device_size, day)
+    :fitted => fitted_count(device_size, day)
     :one_per(spacing) => try RecordCount.of(device_size / spacing)
     :exactly(count) => count
   }
 
-  Geometry.of(layout, device_size, records)
+  Geometry.of(day.layout, device_size, records)
 }
 
 // Returns the most records that still leave enough blocks for the files that they would describe.
 // No other count holds more days, and what's left after the last whole day is shared between
 // records and blocks as the workload would use it.
-fn fitted_count(layout: Layout, device_size: Size, day: Cost) -> RecordCount {
-  most = device_size / layout.record_size()
+fn fitted_count(device_size: Size, day: Day) -> RecordCount {
+  most = device_size / day.layout.record_size()
 
   // The position i stands for i + 2 records, since one is the least that there can be.
-  1 + most.partition_point(i => leaves_enough_blocks(layout, device_size, day, i + 2))
+  1 + most.partition_point(i => leaves_enough_blocks(device_size, day, i + 2))
 }
 
-fn leaves_enough_blocks(
-  layout: Layout,
-  device_size: Size,
-  day: Cost,
-  records: RecordCount,
-) -> Bool {
-  geometry = Geometry.of(layout, device_size, records) else return false
+fn leaves_enough_blocks(device_size: Size, day: Day, records: RecordCount) -> Bool {
+  geometry = Geometry.of(day.layout, device_size, records) else return false
   items = records - 1  // The root takes one.
-  spare_blocks = geometry.heap_blocks - cost.of_root(layout, items / day.records).blocks()
-  i128(items) * day.blocks() <= i128(spare_blocks) * day.records
+  spare_blocks = geometry.heap_blocks - cost.of_root(day.layout, items / day.cost.records).blocks()
+  i128(items) * day.cost.blocks() <= i128(spare_blocks) * day.cost.records
 }

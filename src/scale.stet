@@ -15,11 +15,17 @@ pub data TooLarge { needed: Int }
 // the device and the records together until it can be, and returns the forecast for that model.
 pub fn to_fit(full_size: Forecast, memory: Size) -> Forecast fails TooLarge {
   claim if succeeds { result.geometry.layout == full_size.geometry.layout }
+  claim if succeeds { result.day == full_size.day }
   claim if succeeds and full_size.usage.days > 0 { result.usage.days > 0 }
+
+  // It's scaled down only if it has to be, and then until it fits.
+  claim if memory_needed(full_size) <= memory { succeeds and result == full_size }
+  claim if succeeds { memory_needed(result) <= memory }
 
   var model = full_size
   while memory_needed(model) > memory {
-    invariant model.geometry.layout == full_size.geometry.layout
+    invariant model.day == full_size.day
+    invariant if memory_needed(full_size) <= memory { model == full_size }
     invariant if full_size.usage.days > 0 { model.usage.days > 0 }
 
     model = halved(model) else fail TooLarge { needed: memory_needed(model) }
@@ -40,9 +46,9 @@ fn halved(model: Forecast) -> Forecast? {
 fn memory_needed(model: Forecast) -> Int {
   geometry = model.geometry
   days = model.usage.days + 1
-  records = min(1 + days * model.day.records, geometry.records)
+  records = min(1 + days * model.day.cost.records, geometry.records)
   written_blocks = cost.of_root(geometry.layout, model.usage.days).blocks()
-    + days * (model.day.folder_blocks + model.day.pointer_blocks)
+    + days * (model.day.cost.folder_blocks + model.day.cost.pointer_blocks)
 
   // The audit has its own copy of each bitmap.
   blocks = 1
@@ -51,5 +57,5 @@ fn memory_needed(model: Forecast) -> Int {
     + records.ceil_div(geometry.layout.records_per_block())
     + min(written_blocks, geometry.heap_blocks)
   blocks * (geometry.layout.block_size + bytes_per_kept_block)
-    + (model.day.records + days) * bytes_per_queued_record
+    + (model.day.cost.records + days) * bytes_per_queued_record
 }

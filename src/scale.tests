@@ -8,7 +8,7 @@ const readings = "3 folders name 2\n  100 files name 20 size 180\n  1 file name 
 fn forecast_of(text: Str, device_size: Size, scheme: Scheme = :extents) -> Forecast {
   layout = Layout { block_size: 512, inline_size: 224, scheme }
   day = cost.of_day(layout, workload.parse(text))
-  Forecast.of(RecordRule.fitted.geometry(layout, device_size, day) else panic("it fits"), day)
+  Forecast.of(RecordRule.fitted.geometry(device_size, day) else panic("it fits"), day)
 }
 
 test "a volume that fits in memory is built at full size" {
