@@ -1,6 +1,7 @@
 // How many days a volume will hold, what will run out, and where its bytes will have gone by then.
 import ./cost { Cost, Day }
 import ./geometry { Geometry }
+import ./needs { Needs }
 import ./space { Space, Usage }
 
 // `reach` is the length of the longest file or folder that a record's pointers can describe.
@@ -14,9 +15,13 @@ pub type Forecast {
   // The day's cost was worked out for this volume's own layout.
   claim @day.layout == @geometry.layout
 
-  // The days that are promised fit, and one more doesn't.
-  claim holds(@geometry, @day, @usage.days)
-  claim not holds(@geometry, @day, @usage.days + 1)
+  // Every day that's promised fits, and no later one does.
+  claim every days: Size { fits(@geometry, @day, days) == (days <= @usage.days) }
+
+  // The records, blocks and data that are used are just what the root and those days need.
+  claim @usage.records == needs_after(@day, @usage.days).records
+  claim @usage.blocks == needs_after(@day, @usage.days).blocks()
+  claim @usage.space.data() == @usage.days * @day.cost.needs().file_bytes()
 
   // Every file and folder of those days has a record, and no more is used than the volume has.
   claim @usage.days * @day.cost.records < @usage.records <= @geometry.records
@@ -24,6 +29,32 @@ pub type Forecast {
 
   // Data, overhead and free space add up exactly to the size of the device.
   claim @usage.space.data() + @usage.space.overhead() + @usage.space.free == @geometry.device_size
+
+pub spec fn needs_after(day: Day, days: Int) -> Needs {
+  needs.of_root(day.layout, days).plus(days, day.cost.needs())
+}
+
+pub spec fn runs_out(geometry: Geometry, day: Day, days: Int, resource: Resource) -> Bool {
+  needed = needs_after(day, days)
+  match resource {
+    :records => needed.records > geometry.records
+    :blocks => needed.blocks() > geometry.heap_blocks
+    :reach => needed.is_out_of_reach
+  }
+}
+
+pub spec fn fits(geometry: Geometry, day: Day, days: Int) -> Bool {
+  not runs_out(geometry, day, days, :records)
+    and not runs_out(geometry, day, days, :blocks)
+    and not runs_out(geometry, day, days, :reach)
+}
+
+proof fn fewer_days_fit(geometry: Geometry, day: Day, fewer: Int, more: Int) {
+  require 0 <= fewer <= more
+  claim if fits(geometry, day, more) { fits(geometry, day, fewer) }
+
+  needs.root_only_grows(day.layout, fewer, more)
+}
 
 pub fn Forecast.of(geometry: Geometry, day: Day) -> Forecast {
   proved require day.layout == geometry.layout
@@ -33,10 +64,18 @@ pub fn Forecast.of(geometry: Geometry, day: Day) -> Forecast {
   var fitting: Size = 0, too_many: Size = geometry.records
   while too_many - fitting > 1 {
     invariant fitting < too_many
-    invariant holds(geometry, day, fitting) and not holds(geometry, day, too_many)
+    invariant fits(geometry, day, fitting) and not fits(geometry, day, too_many)
 
     middle = (fitting + too_many) / 2
     if holds(geometry, day, middle) { fitting = middle } else { too_many = middle }
+  }
+
+  prove every days: Size { fits(geometry, day, days) == (days <= fitting) } by {
+    if days <= fitting {
+      fewer_days_fit(geometry, day, days, fitting)
+    } else {
+      fewer_days_fit(geometry, day, too_many, days)
+    }
   }
 
   Forecast { geometry, day, usage: usage_after(geometry, day, fitting) }
@@ -44,22 +83,30 @@ pub fn Forecast.of(geometry: Geometry, day: Day) -> Forecast {
 
 // Returns what there isn't enough of for the first day that doesn't fit.
 pub fn Forecast.shortages(self) -> List<Resource> {
-  Resource.all.filter(resource => lacks(@geometry, @day, @usage.days + 1, resource))
+  // Something is always named, and what's named is just what runs out on that day.
+  claim not result.is_empty()
+  claim every resource: Resource {
+    result.has(resource) == runs_out(@geometry, @day, @usage.days + 1, resource)
+  }
+
+  next_day: Size = @usage.days + 1
+  root = cost.of_root(@day.layout, next_day)
+  prove not fits(@geometry, @day, next_day)
+  Resource.all.filter(resource => lacks(@geometry, root, @day.cost, next_day, resource))
 }
 
-pub fn holds(geometry: Geometry, day: Day, days: Size) -> Bool {
-  not lacks(geometry, day, days, :records)
-    and not lacks(geometry, day, days, :blocks)
-    and not lacks(geometry, day, days, :reach)
+fn holds(geometry: Geometry, day: Day, days: Size) -> Bool {
+  claim result == fits(geometry, day, days)
+
+  root = cost.of_root(day.layout, days)
+  not Resource.all.any(resource => lacks(geometry, root, day.cost, days, resource))
 }
 
-fn lacks(geometry: Geometry, day: Day, days: Size, resource: Resource) -> Bool {
+fn lacks(geometry: Geometry, root: Cost, day: Cost, days: Size, resource: Resource) -> Bool {
   match resource {
-    :records => 1 + i128(days) * day.cost.records > geometry.records
-    :blocks => i128(days) * day.cost.blocks() + cost.of_root(geometry.layout, days).blocks()
-      > geometry.heap_blocks
-    :reach =>
-      days > 0 and (day.cost.is_out_of_reach or cost.of_root(geometry.layout, days).is_out_of_reach)
+    :records => root.records + i128(days) * day.records > geometry.records
+    :blocks => root.blocks() + i128(days) * day.blocks() > geometry.heap_blocks
+    :reach => root.is_out_of_reach or (days > 0 and day.is_out_of_reach)
   }
 }
 

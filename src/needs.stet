@@ -1,6 +1,8 @@
 // What files and folders need, stated as plainly as it can be, for claims. None of it runs, so it
 // can go an entry at a time where cost.stet takes a short cut. Keep the two apart, so that one slip
 // can't change both.
+part proofs/needs
+
 import ./geometry { Layout, day_name_size, entry_header_size, max_extent_blocks }
 import ./workload { Group, NameSize, Shape, Workload }
 
@@ -41,6 +43,18 @@ pub spec fn of_day(layout: Layout, workload: Workload) -> Needs {
 // The root folder alone, with an entry for each day.
 pub spec fn of_root(layout: Layout, days: Int) -> Needs {
   of_folder(layout, Packing {}.with_entries(layout, days, day_name_size))
+}
+
+pub proof fn root_only_grows(layout: Layout, fewer: Int, more: Int) {
+  require 0 <= fewer <= more
+  claim 0 <= of_root(layout, fewer).blocks() <= of_root(layout, more).blocks()
+  claim if of_root(layout, fewer).is_out_of_reach { of_root(layout, more).is_out_of_reach }
+
+  spec small = Packing {}.with_entries(layout, fewer, day_name_size)
+  spec large = Packing {}.with_entries(layout, more, day_name_size)
+  packing_only_grows(layout, fewer, more, day_name_size)
+  indirect_blocks_only_grow(layout, small.blocks, large.blocks)
+  extent_blocks_only_grow(layout, small.blocks, large.blocks)
 }
 
 // Each copy of a shape is a folder and the files that are directly in it.

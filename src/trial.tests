@@ -1,5 +1,5 @@
 import ./cost
-import ./geometry { Layout, Scheme }
+import ./geometry { Geometry, Layout, Scheme }
 import ./record_rule { RecordRule }
 import ./workload as workloads { NameSize }
 
@@ -61,6 +61,30 @@ test "any workload measures as it was forecast, and runs out when and how it was
   rule: RecordRule = if records is some(count) { :exactly(Int(count) * 4 + 1) } else { :fitted }
   trial = built(text, layout, 700_000 + Int(spare_bytes) * 7, rule)
   expect trial.measured.space.total() == trial.forecast.geometry.device_size
+}
+
+// A trial stops at the first thing that runs out, so it can't show that all of those named do.
+test "what's named as running out is what one more day takes too much of, on a larger volume" {
+  text = "2 files name 200 size 40\n1 file name 9 size 3000"
+  layout = small(each(Scheme.all), each(0, 96))
+  larger = Geometry.of(layout, 1_000_000, 100) else panic("it can be formatted")
+  var roomy = volume.format(larger), taken = List<Usage>()
+  for _ in 0..10 {
+    roomy.add_day(workloads.parse(text))
+    taken.push(audit.measure(roomy.disk).usage)
+  }
+
+  for blocks in 14..60 {
+    for records in 1..30 {
+      forecast =
+        forecast_of(text, layout, blocks * 512, :exactly(records)) else panic("it can be formatted")
+      next_day = taken[forecast.usage.days]
+      var expected = List<Resource>()
+      if next_day.records > records { expected.push(:records) }
+      if next_day.blocks > forecast.geometry.heap_blocks { expected.push(:blocks) }
+      expect forecast.shortages() == expected
+    }
+  }
 }
 
 test "files at each edge of the inline capacity, a block and a level of pointers" {
