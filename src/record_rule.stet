@@ -1,6 +1,10 @@
 // Ways to choose how many records a volume is formatted with.
+part proofs/record_rule
+
 import ./cost { Day }
+import ./forecast { fits }
 import ./geometry { Geometry, RecordCount }
+import ./needs
 import ./units
 
 type Spacing = Size where it >= 1
@@ -31,8 +35,42 @@ pub RecordRule is FromText {
   }
 }
 
+pub spec fn RecordRule.allows(self, volume: Geometry) -> Bool {
+  match self {
+    :fitted => true
+    :one_per(spacing) => volume.records == volume.device_size / spacing
+    :exactly(count) => volume.records == count
+  }
+}
+
+pub spec fn holds_as_many(volume: Geometry, other: Geometry, day: Day) -> Bool {
+  every days: Size {
+    if fits(other, day, days) { fits(volume, day, days) }
+  }
+}
+
 // Returns none if the device can't be formatted by this rule.
 pub fn RecordRule.geometry(self, device_size: Size, day: Day) -> Geometry? {
+  claim if result is some(volume) { volume.is_on(day.layout, device_size) and @allows(volume) }
+  claim every other: Geometry {
+    if other.is_on(day.layout, device_size) and @allows(other) { result is not none }
+  }
+
+  // Any days that fit with another count of records fit with the fitted one.
+  claim every other: Geometry {
+    if self is :fitted and other.is_on(day.layout, device_size) {
+      result is some(fitted) and holds_as_many(fitted, other, day)
+    }
+  } by {
+    if result is some(fitted) {
+      prove every days: Size {
+        if fits(other, day, days) { fits(fitted, day, days) }
+      } by {
+        fitted_holds_as_many(fitted, other, day, days)
+      }
+    }
+  }
+
   records = match self {
     :fitted => fitted_count(device_size, day)
     :one_per(spacing) => try RecordCount.of(device_size / spacing)
@@ -43,16 +81,28 @@ pub fn RecordRule.geometry(self, device_size: Size, day: Day) -> Geometry? {
 }
 
 // Returns the most records that still leave enough blocks for the files that they would describe.
-// No other count holds more days, and what's left after the last whole day is shared between
-// records and blocks as the workload would use it.
+// What's left after the last whole day is shared between records and blocks as the workload would
+// use it.
 fn fitted_count(device_size: Size, day: Day) -> RecordCount {
-  most = device_size / day.layout.record_size()
+  claim is_last_with_enough_blocks(device_size, day, result)
 
-  // The position i stands for i + 2 records, since one is the least that there can be.
-  1 + most.partition_point(i => leaves_enough_blocks(device_size, day, i + 2))
+  // One record is the least that there can be, so it's the answer if no count leaves enough.
+  var enough: RecordCount = 1, too_many: RecordCount = device_size / day.layout.record_size() + 2
+  proof records_take_room(device_size, day, too_many)
+  while too_many - enough > 1 {
+    invariant enough < too_many and not has_enough_blocks(device_size, day, too_many)
+    invariant enough == 1 or has_enough_blocks(device_size, day, enough)
+
+    middle = (enough + too_many) / 2
+    if leaves_enough_blocks(device_size, day, middle) { enough = middle } else { too_many = middle }
+  }
+
+  enough
 }
 
 fn leaves_enough_blocks(device_size: Size, day: Day, records: RecordCount) -> Bool {
+  claim result == has_enough_blocks(device_size, day, records)
+
   geometry = Geometry.of(day.layout, device_size, records) else return false
   items = records - 1  // The root takes one.
   spare_blocks = geometry.heap_blocks - cost.of_root(day.layout, items / day.cost.records).blocks()
