@@ -1,8 +1,8 @@
 // Tries every combination of the choices, and picks the one that holds the most days.
 import parallel
-import ./cost
+import ./cost { Day }
 import ./forecast { Forecast }
-import ./geometry { BlockSize, Layout, Scheme }
+import ./geometry { BlockSize, Geometry, Layout, Scheme }
 import ./record_rule { RecordRule }
 import ./workload { Workload }
 
@@ -14,7 +14,40 @@ pub data Choices {
   record_rules: List<RecordRule> = [:fitted, :one_per(4096), :one_per(16_384), :one_per(65_536)],
 }
 
-pub data Candidate { rule: RecordRule, forecast: Forecast }
+pub spec fn Choices.offer(self, layout: Layout) -> Bool {
+  @block_sizes.has(layout.block_size)
+    and @inline_sizes.has(layout.inline_size)
+    and @schemes.has(layout.scheme)
+}
+
+pub type Candidate { pub readonly rule: RecordRule, pub readonly forecast: Forecast }
+  claim @rule.allows(@forecast.geometry)
+
+  // No other count of records holds more days than the fitted one.
+  claim every other: Forecast {
+    if @rule is :fitted
+        and other.day == @forecast.day
+        and other.geometry.device_size == @forecast.geometry.device_size {
+      other.usage.days <= @forecast.usage.days
+    }
+  }
+
+// Returns none if the device can't be formatted by this rule.
+fn Candidate.of(rule: RecordRule, device_size: Size, day: Day) -> Candidate? {
+  claim if result is some(candidate) {
+    candidate.rule == rule
+      and candidate.forecast.day == day
+      and candidate.forecast.geometry.device_size == device_size
+  }
+
+  claim if can_format(device_size, day.layout, rule) { result is not none }
+
+  Candidate { rule, forecast: Forecast.of(try rule.geometry(device_size, day), day) }
+}
+
+pub spec fn can_format(device_size: Size, layout: Layout, rule: RecordRule) -> Bool {
+  any volume: Geometry { volume.is_on(layout, device_size) and rule.allows(volume) }
+}
 
 pub fn Candidate.days(self) -> Size { @forecast.usage.days }
 pub fn Candidate.layout(self) -> Layout { @forecast.geometry.layout }
@@ -46,22 +79,79 @@ pub fn Advice.of(candidates: [Candidate]) -> Advice? {
 
 // Returns a candidate for each combination that the device can be formatted with.
 pub fn try_all(choices: Choices, workload: Workload, device_size: Size) -> List<Candidate> {
+  // Each is one that was asked for, and is forecast for this workload on this device.
+  claim every candidate in result { candidate.answers(choices, workload, device_size) }
+
+  // However many days it holds, every file and folder has a record, and every byte is counted once.
+  claim every candidate in result {
+    usage = candidate.forecast.usage
+    usage.records == 1 + usage.days * (workload.files + workload.folders)
+      and usage.space.data() == usage.days * workload.bytes
+  }
+
+  // No combination is left out, unless no volume on this device could have it.
+  claim every layout: Layout {
+    if choices.offer(layout) {
+      has_each_rule(result, choices.record_rules, layout, device_size)
+    }
+  }
+
   // Only this reads the workload's lines, and it's nearly all of the work if there are many.
   days = parallel.map(choices.layouts(), layout => cost.of_day(layout, workload))
 
   var candidates = List<Candidate>()
-  for day in days {
-    for rule in choices.record_rules {
-      if rule.geometry(device_size, day) is some(geometry) {
-        candidates.push(Candidate { rule, forecast: Forecast.of(geometry, day) })
+  for days_done, day in days {
+    invariant every candidate in candidates { candidate.answers(choices, workload, device_size) }
+    invariant every earlier in days[..days_done] {
+      has_each_rule(candidates, choices.record_rules, earlier.layout, device_size)
+    }
+
+    for done, rule in choices.record_rules {
+      invariant every candidate in candidates { candidate.answers(choices, workload, device_size) }
+      invariant every earlier in days[..days_done] {
+        has_each_rule(candidates, choices.record_rules, earlier.layout, device_size)
       }
+
+      invariant has_each_rule(candidates, choices.record_rules[..done], day.layout, device_size)
+
+      if Candidate.of(rule, device_size, day) is some(candidate) { candidates.push(candidate) }
     }
   }
 
   candidates
 }
 
+pub spec fn Candidate.answers(
+  self,
+  choices: Choices,
+  workload: Workload,
+  device_size: Size,
+) -> Bool {
+  layout = @forecast.geometry.layout
+  choices.offer(layout)
+    and choices.record_rules.has(@rule)
+    and @forecast.geometry.device_size == device_size
+    and @forecast.day.is_of(workload)
+}
+
+pub spec fn has_each_rule(
+  tried: [Candidate],
+  rules: [RecordRule],
+  layout: Layout,
+  device_size: Size,
+) -> Bool {
+  every rule in rules {
+    if can_format(device_size, layout, rule) {
+      any candidate in tried {
+        candidate.rule == rule and candidate.forecast.geometry.layout == layout
+      }
+    }
+  }
+}
+
 fn Choices.layouts(self) -> List<Layout> {
+  claim every layout: Layout { result.has(layout) == @offer(layout) }
+
   var layouts = List<Layout>()
   for block_size in @block_sizes {
     for inline_size in @inline_sizes {

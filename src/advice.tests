@@ -9,6 +9,32 @@ test "every combination whose record fits its block is tried" {
   expect advice?.candidates.size == (5 + 6 + 7 + 5 * 8) * 3
 }
 
+test "just the combinations that can be formatted are tried, in order" {
+  // A 4KiB block leaves no room for a chain's table, and the larger count of records never fits.
+  choices = Choices {
+    block_sizes: [4096, 512],
+    inline_sizes: [992, 0],
+    schemes: [:chain, :extents],
+    record_rules: [:exactly(4), :exactly(1000), :one_per(16_384)],
+  }
+
+  tried = try_all(choices, workloads.parse("1 file name 1 size 1"), 16_384).map(candidate => {
+    layout = candidate.layout()
+    "{layout.block_size} {layout.inline_size} {layout.scheme.name} {candidate.rule}"
+  })
+
+  expect tried == [
+    "4096 992 extents 4",
+    "4096 992 extents 1/16KiB",
+    "4096 0 extents 4",
+    "4096 0 extents 1/16KiB",
+    "512 0 chain 4",
+    "512 0 chain 1/16KiB",
+    "512 0 extents 4",
+    "512 0 extents 1/16KiB",
+  ]
+}
+
 test "small files are kept in the smallest record that holds them" {
   advice = advise("100_000 files name 20 size 180", 1 << 40) else panic("there are candidates")
   expect advice.winner.layout().inline_size == 224 and advice.winner.rule == :fitted
@@ -25,6 +51,22 @@ test "a tie goes to the one with more room, in either order" {
   advice = advise("99 files name 1 size 0", 1 << 20, choices) else panic("there are candidates")
   expect advice.candidates.all(candidate => candidate.days() == 2)
   expect advice.winner.rule == :exactly(290)
+}
+
+test "a tie goes by blocks if they're the fuller, and then to the first that was tried" {
+  // A day has 100 blocks of data, and a chain's table takes two from the heap.
+  first = each(Scheme.all)
+  choices = Choices {
+    block_sizes: [512],
+    inline_sizes: [224],
+    schemes: [first, :chain, :indirect],
+    record_rules: [:exactly(30)],
+  }
+
+  advice =
+    advise("2 files name 1 size 25KiB", 256 * 512, choices) else panic("there are candidates")
+  expect advice.candidates.all(candidate => candidate.days() == 2)
+  expect advice.winner.layout().scheme == if first is :extents { :extents } else { :indirect }
 }
 
 test "a device that's too small for any format gets no advice" {

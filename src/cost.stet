@@ -54,12 +54,16 @@ pub fn Cost.plus(self, count: Size, other: Cost) -> Cost {
 pub type Day { pub readonly layout: Layout, pub readonly cost: Cost }
   claim @cost.records >= 1
 
-pub fn of_day(layout: Layout, workload: Workload) -> Day {
-  claim result.layout == layout and result.cost.needs() == needs.of_day(layout, workload)
+// The cost is just what the workload needs. So whatever the layout, each file and folder has one
+// record, and no byte is lost or counted twice.
+pub spec fn Day.is_of(self, workload: Workload) -> Bool {
+  @cost.needs() == needs.of_day(@layout, workload)
+    and @cost.records == workload.files + workload.folders
+    and @cost.needs().file_bytes() == workload.bytes
+}
 
-  // Whatever the layout, each file and folder has one record, and no byte is lost or counted twice.
-  claim result.cost.records == workload.files + workload.folders
-  claim result.cost.needs().file_bytes() == workload.bytes
+pub fn of_day(layout: Layout, workload: Workload) -> Day {
+  claim result.layout == layout and result.is_of(workload)
 
   proof totals_of_shapes(layout, workload.shapes)
   var cost = Cost {}
