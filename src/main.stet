@@ -71,6 +71,30 @@ fn read_workload(file: cli.FileOrDash) -> Workload {
 fn stop(exit: Exit, message: LogLine) -> u8 { io.report(exit.code, "advisor: {message}") }
 
 fn main() -> u8 {
+  // What's compared is the workload that was read, on the device and with the choices asked for.
+  claim before advice.try_all(compared, described, device_size) {
+    any cli.read<Options>(_, _, _, _, _) returned given {
+      compared == given.choices() and device_size == given.device.bytes
+    } and any read_workload(_) returned parsed { identical(parsed, described) }
+  }
+
+  // What's recommended was tried, holds a day, and holds as many as any other that was tried.
+  claim before report.recommendation(shown) {
+    shown.usage.days > 0 and any advice.try_all(_, _, _) returned all {
+      (any one in all { one.forecast == shown })
+        and every other in all { other.forecast.usage.days <= shown.usage.days }
+    }
+  }
+
+  // The table of bytes is the recommended candidate's, and so is the build.
+  claim before report.space_table(space) {
+    any report.recommendation(shown) returned _ { space == shown.usage.space }
+  }
+
+  claim before build(built, described, _) {
+    (any report.recommendation(shown) returned _ { built == shown }) and built.day.is_of(described)
+  }
+
   options = cli.read<Options>("advisor") catch e { return cli.report(e) }
   day = read_workload(options.workload) catch e { return stop(:bad_input, "{e}") }
   choices = options.choices()
@@ -95,6 +119,15 @@ fn main() -> u8 {
 }
 
 fn build(winner: Forecast, day: Workload, memory: Size) -> u8 {
+  // A build is reported only after a trial of the winner's layout has passed on this workload.
+  claim before report.trial_summary(shown, recommended) {
+    recommended == winner.geometry
+      and shown.forecast.day == winner.day
+      and any trial.run(_, used) returned outcome { shown == outcome and identical(used, day) }
+  }
+
+  claim if result == 0 { trial.run returned _ }
+
   model = scale.to_fit(winner, memory) catch e {
     needed = e.needed.ceil_div(1 << 20)
     return stop(:not_built, "the winner wasn't built: that takes --memory {needed}MiB")
