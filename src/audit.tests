@@ -58,3 +58,13 @@ test "a damaged record or entry is found" {
   expect measure(damaged(record_at(1) + header_size, 200)) fails :bad_entry
   expect measure(damaged(record_at(2) + 9, each(u8(1), 4))) fails :bad_length
 }
+
+test "an inline record whose size isn't what it holds is found" {
+  expect measure(damaged(record_at(2) + 1, 1)) fails :bad_length
+  expect measure(damaged(record_at(1) + 8, each(u8(23), 25))) fails :bad_length
+}
+
+test "a number that's too large for any record or block is found" {
+  expect measure(damaged(record_at(1) + header_size + 8, 255)) fails :bad_record
+  expect measure(damaged(record_at(2) + header_size + 7, 255)) fails :bad_block
+}
