@@ -12,6 +12,16 @@ timeout 20 "$PROGRAM" billions --device 1PB --no-build > out
 expect_text '5,000,000,000 files'
 expect_text 'It holds 701 days.'
 
+# Nor is each folder visited, or each day.
+printf '1_000_000 folders name 4\n  1_000_000 folders name 4\n    3 files name 9 size 9\n' > folders
+timeout 20 "$PROGRAM" folders --device 64PiB --no-build > out
+expect_text '3,000,000,000,000 files, 1,000,001,000,001 folders'
+expect_text 'Recommended: '
+
+echo '1 file name 1 size 0' > tiny
+timeout 20 "$PROGRAM" tiny --device 64PiB --no-build > out
+grep -Eq '^It holds [0-9]{3}(,[0-9]{3}){4} days' out || { cat out; exit 1; }
+
 # A histogram with a line for each size, on the largest device.
 awk 'BEGIN { for (size = 1; size <= 200000; size++) print "50000 files name 20 size " size }' > sizes
 timeout 60 "$PROGRAM" sizes --device 64PiB --no-build > out
