@@ -19,6 +19,8 @@ test "a workload that can't be read exits with 2" with scenarios {
   with_tool(() => {
     expect run_command("x --device 4MB")
       == CommandResult { exit_code: 2, stderr: "advisor: \"x\": no such file or folder\n" }
+    expect run_command("- --device 4MB", input: "# Nothing yet.")
+      == CommandResult { exit_code: 2, stderr: "advisor: the workload has no files or folders\n" }
     expect run_command("- --device 4MB", input: "\n1 folder name 0") == CommandResult {
       exit_code: 2,
       stderr: "advisor: line 2: a name is from 1 to 255 bytes long\n",
@@ -141,6 +143,44 @@ test "many candidates are summed up by choice, unless --all is given" with scena
 
     few = run_command("lab --device 4MB --block-size 512 --inline 0")
     expect few.stdout.lines()[3].starts_with("Rank")
+
+    counts = List.filled_by(13, index => "--records {500 + index}").join(" ")
+    thirteen = run_command("lab --device 4MB --block-size 512 --inline 0 --pointers chain {counts}")
+    expect thirteen.stdout.lines()[3].starts_with("Best with")
+  })
+}
+
+test "the usual choices and memory are those that README.md gives" with scenarios {
+  with_tool(() => {
+    blocks = ["512", "1KiB", "2KiB", "4KiB", "8KiB", "16KiB", "32KiB", "64KiB"].map(
+      size => "--block-size {size}"
+    )
+    inline = [32, 64, 128, 256, 512, 1024, 2048, 4096].map(record => "--inline {record - 32}")
+    records = ["fitted", "1/4KiB", "1/16KiB", "1/64KiB"].map(rule => "--records {rule}")
+    schemes = "--pointers extents --pointers indirect --pointers chain"
+    named = "{(blocks + inline + records).join(" ")} {schemes}"
+    expect run_command("lab --device 1GB --no-build")
+      == run_command("lab --device 1GB --no-build {named}")
+    expect run_command("--help").stdout.contains("1GiB")
+  })
+}
+
+const example_lab: [u8] = embed "../examples/lab.txt"
+
+test "the examples in README.md" with scenarios {
+  with_tool(() => {
+    command = "- --device 4TB --no-build"
+    expect run_command(command, input: example_lab).stdout.contains("""
+      Recommended: 512B blocks, 256-byte records with 224 bytes inline, extents
+      It holds 1,293 days. On day 1,294 it runs out of records and blocks.
+      Records used: 523,924,894 of 524,252,379 (99.9%)
+      Blocks used: 7,543,623,238 of 7,548,338,468 (99.9%)
+      """)
+
+    usual = "{command} --block-size 4KiB --inline 0 --records 1/16KiB"
+    text = run_command(usual, input: example_lab).stdout
+    expect text.contains("It holds 602 days. On day 603 it runs out of records.\n")
+    expect text.lines().any(line => line.starts_with("Blocks used") and line.contains("(68."))
   })
 }
 
@@ -199,6 +239,33 @@ test "a winner that isn't built isn't said to be" with scenarios {
       stderr: "advisor: the winner wasn't built: that takes --memory 1MiB\n",
     }
   })
+}
+
+test "the memory that's asked for is enough, and a mebibyte less isn't" with scenarios {
+  with_tool(() => {
+    command = "- --device 6MB --block-size 4KiB --inline 4064 --pointers extents --records 700"
+    day = "600 files name 9 size 0"
+    expect run_command("{command} --memory 2MiB", input: day).stderr
+      == "advisor: the winner wasn't built: that takes --memory 3MiB\n"
+    expect run_command("{command} --memory 3MiB", input: day).exit_code == 0
+  })
+}
+
+// No input can cause a mismatch, so this gives `build` a forecast that's for another workload.
+test "a volume that isn't as forecast exits with 4, and isn't said to be built" with scenarios {
+  other = workload.parse("1 file name 9 size 900")
+  best = Advice.of(advice.try_all(Choices {}, other, 100_000)) else panic("there are candidates")
+  scenarios.run(
+    () => build(best.winner.forecast, workload.parse(lab), 1 << 30),
+    autostart: false,
+    () => {
+      result = run_command("")
+      expect result.exit_code == 4 and result.stdout == ""
+      expect result.stderr.starts_with(
+        "advisor: this is a bug: the built volume isn't as forecast: "
+      )
+    },
+  )
 }
 
 test "a wrong option exits with 2" with scenarios {

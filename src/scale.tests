@@ -31,6 +31,24 @@ test "a model keeps the share of records, and stays within its memory" {
   expect 800_000 < built.disk.stored_blocks() * (512 + bytes_per_kept_block) <= 2_000_000
 }
 
+test "the estimate of memory covers the disk's blocks, and the audit's copy of the bitmaps" {
+  // These are mostly bitmap, chain or pointers, mostly folders' blocks, and mostly records.
+  (text, device_size) = each(
+    ("1 file name 9 size 3MB", 20_000_000),
+    ("300 files name 255 size 0", 1_000_000),
+    ("9 folders name 1\n  9 files name 1 size 0", 500_000),
+  )
+  model = forecast_of(text, device_size, each(Scheme.all))
+  var built = volume.format(model.geometry)
+  loop {
+    built.add_day(workload.parse(text)) catch _ { break }
+  }
+
+  bitmaps = model.geometry.block_bitmap_blocks + model.geometry.record_bitmap_blocks
+  kept = (built.disk.stored_blocks() + bitmaps) * (512 + bytes_per_kept_block)
+  expect kept <= memory_needed(model) <= kept * 5 / 4
+}
+
 test "a day that's too large says how much memory would do" {
   full_size = forecast_of("5_000_000_000 files name 20 size 100", 1 << 50)
   _ = to_fit(full_size, 1 << 30) catch TooLarge { needed } {
