@@ -63,7 +63,6 @@ pub fn Forecast.of(geometry: Geometry, day: Day) -> Forecast {
   // Each day takes a record and so does the root, so there are fewer days than records.
   var fitting: Size = 0, too_many: Size = geometry.records
   while too_many - fitting > 1 {
-    invariant fitting < too_many
     invariant fits(geometry, day, fitting) and not fits(geometry, day, too_many)
 
     middle = (fitting + too_many) / 2
@@ -74,6 +73,7 @@ pub fn Forecast.of(geometry: Geometry, day: Day) -> Forecast {
     if days <= fitting {
       fewer_days_fit(geometry, day, days, fitting)
     } else {
+      // If a later day fitted, so would the one that the search found too many.
       fewer_days_fit(geometry, day, too_many, days)
     }
   }
@@ -91,7 +91,6 @@ pub fn Forecast.shortages(self) -> List<Resource> {
 
   next_day: Size = @usage.days + 1
   root = cost.of_root(@day.layout, next_day)
-  prove not fits(@geometry, @day, next_day)
   Resource.all.filter(resource => lacks(@geometry, root, @day.cost, next_day, resource))
 }
 

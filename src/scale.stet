@@ -26,7 +26,6 @@ pub fn to_fit(full_size: Forecast, memory: Size) -> Forecast fails TooLarge {
   while memory_needed(model) > memory {
     invariant model.day == full_size.day
     invariant if memory_needed(full_size) <= memory { model == full_size }
-    invariant if full_size.usage.days > 0 { model.usage.days > 0 }
 
     model = halved(model) else fail TooLarge { needed: memory_needed(model) }
   }

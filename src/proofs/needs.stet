@@ -22,13 +22,19 @@ proof fn indirect_blocks_only_grow(layout: Layout, fewer: Int, more: Int) {
   spec width = layout.pointers_per_block()
   spec small = fewer - layout.direct_pointers()
   spec large = more - layout.direct_pointers()
+
+  // The single indirect tree.
   tree_only_grows(small.clamp(0, width), large.clamp(0, width), width, 1)
+
+  // The double.
   tree_only_grows(
     (small - width).clamp(0, width * width),
     (large - width).clamp(0, width * width),
     width,
     2,
   )
+
+  // The triple.
   tree_only_grows(
     (small - width - width * width).clamp(0, width * width * width),
     (large - width - width * width).clamp(0, width * width * width),

@@ -36,16 +36,17 @@ proof fn fitted_holds_as_many(fitted: Geometry, other: Geometry, day: Day, days:
   spec blocks = day.cost.needs().blocks()
   spec root = needs.of_root(day.layout, days).blocks()
   if fitted.records <= days * per_day {
-    // With too few records, one more would still have left enough blocks.
     prove fitted.records / per_day <= days
     needs.root_only_grows(day.layout, fitted.records / per_day, days)
     prove fitted.records * blocks <= days * blocks * per_day
     prove fitted.records * blocks <= (other.heap_blocks - root) * per_day
+
+    // So if it had too few records, the search would have gone on to one more.
     prove has_enough_blocks(fitted.device_size, day, fitted.records + 1)
   } else if fitted.records > 1 {
-    prove days <= (fitted.records - 1) / per_day
+    // It has the records for these days, and it left blocks for all that its records could
+    // describe.
     needs.root_only_grows(day.layout, days, (fitted.records - 1) / per_day)
     prove days * blocks * per_day <= (fitted.records - 1) * blocks
-    prove days * blocks * per_day <= (fitted.heap_blocks - root) * per_day
   }
 }
