@@ -23,6 +23,9 @@ pub type Forecast {
   claim @usage.blocks == needs_after(@day, @usage.days).blocks()
   claim @usage.space.data() == @usage.days * @day.cost.needs().file_bytes()
 
+  // All of the heap's other blocks are free.
+  claim @usage.space.free == (@geometry.heap_blocks - @usage.blocks) * @geometry.layout.block_size
+
   // Every file and folder of those days has a record, and no more is used than the volume has.
   claim @usage.days * @day.cost.records < @usage.records <= @geometry.records
   claim @usage.days * @day.cost.blocks() <= @usage.blocks <= @geometry.heap_blocks
