@@ -251,6 +251,16 @@ test "the memory that's asked for is enough, and a mebibyte less isn't" with sce
   })
 }
 
+test "a winner is built if a day fits in memory, however large its device is" with scenarios {
+  with_tool(() => {
+    (options, day) =
+      each(("--records 300", lab), ("--block-size 512 --pointers chain", "1 file name 9 size 1MB"))
+    result = run_command("- --device 64PiB --memory 1MB {options}", input: day)
+    expect result.stderr == "" and result.exit_code == 0
+    expect result.stdout.contains("Built as a scale model")
+  })
+}
+
 // No input can cause a mismatch, so this gives `build` a forecast that's for another workload.
 test "a volume that isn't as forecast exits with 4, and isn't said to be built" with scenarios {
   other = workload.parse("1 file name 9 size 900")
