@@ -64,3 +64,54 @@ test "the largest volumes are scaled without overflow" {
   text = each("1 file name 1 size 0", "{1 << 46} files name 255 size 1", "1 file name 1 size 63PiB")
   expect to_fit(forecast_of(text, 1 << 56), 0) fails TooLarge { .. }
 }
+
+type Power = Int where 0 <= it <= 50
+type Few = Int where 1 <= it <= 9
+
+// Sizes are drawn by their powers of two, so that either resource can far outlast the other.
+data Winner {
+  files: Few,
+  file_size: (Few, Power),
+  has_large_blocks: Bool,
+  inline_size: u8,
+  scheme: Scheme,
+  device_size: (Few, Power),
+  records: (Few, Power)?,
+}
+
+// Returns none unless it holds a day.
+fn Winner.forecast(self) -> Forecast? {
+  block_size = if @has_large_blocks { 65_536 } else { 512 }
+  layout = Layout { block_size, inline_size: @inline_size, scheme: @scheme }
+  text = "{@files} files name 9 size {@file_size.0 << (@file_size.1 / 2)}"
+  day = cost.of_day(layout, workload.parse(text))
+  rule: RecordRule = if @records is some((few, power)) { :exactly(few << power) } else { :fitted }
+  device_size = @device_size.0 << (52 - @device_size.1)
+  winner = Forecast.of(try rule.geometry(device_size, day), day)
+  if winner.usage.days > 0 { winner } else { none }
+}
+
+// Returns a small volume of the winner's layout that holds at least two days.
+fn two_days_of(winner: Forecast) -> Forecast {
+  var device_size: Size = 512
+  loop {
+    if RecordRule.fitted.geometry(device_size, winner.day) is some(geometry) {
+      small = Forecast.of(geometry, winner.day)
+      if small.usage.days >= 2 { return small }
+    }
+
+    device_size *= 2
+  }
+}
+
+test "the memory that's asked for is a day's, whatever the winner has to spare" (drawn: Winner) {
+  winner = drawn.forecast() else return
+  _ = to_fit(winner, 0) catch TooLarge { needed } {
+    expect needed < memory_needed(two_days_of(winner))
+    expect to_fit(winner, needed).usage.days == 1
+    expect to_fit(winner, needed - 1) fails TooLarge { .. }
+    return
+  }
+
+  expect false
+}
