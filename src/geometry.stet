@@ -154,3 +154,18 @@ pub fn Geometry.of(layout: Layout, device_size: Size, records: RecordCount) -> G
     heap_blocks: try Size.of(blocks - fixed_blocks),
   }
 }
+
+// Returns this volume with fewer records and a smaller heap, on a device that's cut down to match.
+pub fn Geometry.cut_to(self, records: RecordCount, heap_blocks: Size) -> Geometry {
+  require records <= @records and heap_blocks <= @heap_blocks
+  claim result.layout == @layout and result.records == records and result.heap_blocks == heap_blocks
+
+  // Each cut shrinks the bitmap and the chain table too, which gives a little back to the heap.
+  var blocks = @blocks
+  loop {
+    volume = Geometry.of(@layout, blocks * @layout.block_size, records)
+      else panic("only spare blocks are cut")
+    if volume.heap_blocks == heap_blocks { return volume }
+    blocks -= volume.heap_blocks - heap_blocks
+  }
+}

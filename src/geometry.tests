@@ -27,3 +27,11 @@ test "a record has to fit in a block" {
   expect Layout.of(512, 480, :extents)?.record_size() == 512
   expect Layout.of(512, 481, :extents) is none
 }
+
+test "a volume is cut to just the records and blocks that are asked for" (records: u16, heap: u32) {
+  layout = Layout { block_size: 512, inline_size: 0, scheme: each(Scheme.all) }
+  whole = Geometry.of(layout, 1 << 50, 1 << 20) else panic("it can be formatted")
+  cut = whole.cut_to(Int(records) + 1, heap / 2)
+  expect (cut.records, cut.heap_blocks) == (Int(records) + 1, heap / 2)
+  expect cut.device_size == cut.blocks * 512
+}

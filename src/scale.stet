@@ -8,29 +8,43 @@ import ./geometry { Geometry }
 const bytes_per_kept_block = 96
 const bytes_per_queued_record = 16
 
-// `needed` is the memory for the smallest volume that was tried and holds a day.
+// `needed` is the memory for the smallest model, which holds one day.
 pub data TooLarge { needed: Int }
 
 // Returns the forecast itself if its volume can be built in this much memory. Otherwise it halves
-// the device and the records together until it can be, and returns the forecast for that model.
+// the device and the records together until it can be, and returns the forecast for that model. If
+// a half wouldn't hold a day, the model is cut to just one.
 pub fn to_fit(full_size: Forecast, memory: Size) -> Forecast fails TooLarge {
+  require full_size.usage.days > 0
   claim if succeeds { result.geometry.layout == full_size.geometry.layout }
-  claim if succeeds { result.day == full_size.day }
-  claim if succeeds and full_size.usage.days > 0 { result.usage.days > 0 }
+  claim if succeeds { result.day == full_size.day and result.usage.days > 0 }
 
   // It's scaled down only if it has to be, and then until it fits.
   claim if memory_needed(full_size) <= memory { succeeds and result == full_size }
   claim if succeeds { memory_needed(result) <= memory }
 
+  if memory_needed(full_size) <= memory { return full_size }
+  needed = memory_needed(cut_to_days(full_size, 1))
+  if needed > memory { fail TooLarge { needed } }
+
   var model = full_size
   while memory_needed(model) > memory {
-    invariant model.day == full_size.day
-    invariant if memory_needed(full_size) <= memory { model == full_size }
+    invariant model.day == full_size.day and model.usage.days > 0
 
-    model = halved(model) else fail TooLarge { needed: memory_needed(model) }
+    model = halved(model) else cut_to_days(full_size, 1)
   }
 
   model
+}
+
+// Returns a model that has just the records and blocks that these days take.
+fn cut_to_days(full_size: Forecast, days: Size) -> Forecast {
+  require days <= full_size.usage.days
+  claim result.day == full_size.day and result.usage.days == days
+
+  day = full_size.day
+  taken = cost.of_root(day.layout, days).plus(days, day.cost)
+  Forecast.of(full_size.geometry.cut_to(taken.records, taken.blocks()), day)
 }
 
 // Returns none if half of the volume wouldn't hold a day.
