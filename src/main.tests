@@ -228,6 +228,31 @@ test "the build says what the extra day ran out of" with scenarios {
   })
 }
 
+test "a scale model runs out of what the report says that the winner does" with scenarios {
+  with_tool(() => {
+    (options, day, resource) = each(
+      ("--block-size 512 --inline 0 --pointers chain --records 1/2KiB", lab, "blocks"),
+      ("--block-size 1KiB --inline 32 --pointers extents", "1 file name 1 size 0", "records"),
+    )
+    text = run_command("- --device 64TB --memory 1MB {options}", input: day).stdout
+    expect text.contains(" it runs out of {resource}.\n")
+    expect text.ends_with("one more day ran out of {resource}.\n")
+  })
+}
+
+// The root folder outgrows its pointers only after 54 million days.
+test "the report says so if a model can't run out as the winner does" with scenarios {
+  with_tool(() => {
+    command = "- --device 1TB --memory 1MB --block-size 512 --inline 0 --pointers indirect"
+    text = run_command(command, input: "1 file name 1 size 0").stdout
+    expect text.contains(" it runs out of pointers.\n")
+    expect text.ends_with(
+      "one more day ran out of records.\n"
+        + "The full size runs out of pointers instead, which this model doesn't show.\n"
+    )
+  })
+}
+
 test "a winner that isn't built isn't said to be" with scenarios {
   with_tool(() => {
     skipped = run_command("lab --device 4MB --no-build")
