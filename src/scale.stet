@@ -1,7 +1,7 @@
 // Chooses how large a volume to build, since the simulated disk keeps all but the contents of files
 // in memory.
 import ./cost
-import ./forecast { Forecast }
+import ./forecast { Forecast, Resource, runs_out }
 import ./geometry { Geometry }
 
 // What the disk spends on finding a block that it keeps, and the audit on queuing a record.
@@ -23,6 +23,9 @@ pub fn to_fit(full_size: Forecast, memory: Size) -> Forecast fails TooLarge {
   claim if memory_needed(full_size) <= memory { succeeds and result == full_size }
   claim if succeeds { memory_needed(result) <= memory }
 
+  // A model runs out of nothing that the full size has enough of.
+  claim if succeeds and can_be_modeled(full_size) { runs_out_like(result, full_size) }
+
   if memory_needed(full_size) <= memory { return full_size }
   needed = memory_needed(cut_to_days(full_size, 1))
   if needed > memory { fail TooLarge { needed } }
@@ -35,6 +38,22 @@ pub fn to_fit(full_size: Forecast, memory: Size) -> Forecast fails TooLarge {
   }
 
   model
+}
+
+// Two limits are in the root folder alone, and a model has too few days to reach them: its
+// pointers, and its blocks where the days themselves take none.
+spec fn can_be_modeled(full_size: Forecast) -> Bool {
+  lacks(full_size, :records) or (lacks(full_size, :blocks) and full_size.day.cost.blocks() > 0)
+}
+
+spec fn runs_out_like(model: Forecast, full_size: Forecast) -> Bool {
+  every resource: Resource {
+    if lacks(model, resource) { lacks(full_size, resource) }
+  }
+}
+
+spec fn lacks(volume: Forecast, resource: Resource) -> Bool {
+  runs_out(volume.geometry, volume.day, volume.usage.days + 1, resource)
 }
 
 // Returns a model that has just the records and blocks that these days take.

@@ -115,3 +115,12 @@ test "the memory that's asked for is a day's, whatever the winner has to spare" 
 
   expect false
 }
+
+test "a model in any memory runs out as the winner does" (drawn: Winner, memory: (Few, Power)) {
+  winner = drawn.forecast() else return
+  model = to_fit(winner, memory.0 << (memory.1 / 2 + 10)) catch TooLarge { .. } { return }
+  is_root_limit = winner.shortages() == [:reach] or winner.day.cost.blocks() == 0
+  if winner.shortages().has(:records) or not is_root_limit {
+    expect model.shortages().all(resource => winner.shortages().has(resource))
+  }
+}
