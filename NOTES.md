@@ -24,6 +24,8 @@
   records and blocks. After that, it's the one that was tried first.
 - If records and blocks run out on the same day, both are named. "Pointers" run out when a file or
   folder is longer than the indirect scheme can describe.
+- Where a half wouldn't hold a day, or would run out of something else, a model isn't in proportion.
+  It has just what its days take of whatever the winner runs out of, and a day more of the rest.
 - A combination that can't be formatted is left out, and isn't counted as tried.
 - Twelve candidates or fewer are listed in full, even without `--all`.
 - Each day has its own folder in the root, with a name of 10 bytes. It counts among the day's folders.

@@ -121,7 +121,7 @@ fn main() -> u8 {
 fn build(winner: Forecast, day: Workload, memory: Size) -> u8 {
   // A build is reported only after a trial of the winner's layout has passed on this workload.
   claim before report.trial_summary(shown, recommended) {
-    recommended == winner.geometry
+    recommended == winner
       and shown.forecast.day == winner.day
       and any trial.run(_, used) returned outcome { shown == outcome and identical(used, day) }
   }
@@ -139,6 +139,6 @@ fn build(winner: Forecast, day: Workload, memory: Size) -> u8 {
     return stop(:mismatch, "this is a bug: the built volume isn't as forecast: {e}")
   }
 
-  Console.print(report.trial_summary(passed, winner.geometry))
+  Console.print(report.trial_summary(passed, winner))
   Exit.done.code
 }

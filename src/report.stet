@@ -2,7 +2,6 @@
 import unicode { Align }
 import ./advice { Advice, Candidate, Choices }
 import ./forecast { Forecast, Resource }
-import ./geometry { Geometry }
 import ./space { Space, Usage }
 import ./trial { Trial }
 import ./units
@@ -46,9 +45,9 @@ pub fn space_table(space: Space) -> Text {
   unicode.format_table(rows, [:left, :right, :right])
 }
 
-pub fn trial_summary(passed: Trial, recommended: Geometry) -> Text {
+pub fn trial_summary(passed: Trial, recommended: Forecast) -> Text {
   built = passed.forecast.geometry
-  opening = if built == recommended {
+  opening = if built == recommended.geometry {
     "Built at full size."
   } else {
     "Built as a scale model, of {built.device_size.with_commas()} bytes and "
@@ -64,9 +63,15 @@ pub fn trial_summary(passed: Trial, recommended: Geometry) -> Text {
     usage_row("overhead bytes", passed, usage => usage.space.overhead()),
     usage_row("free bytes", passed, usage => usage.space.free),
   ]
+  caveat = if recommended.shortages().has(passed.refused_for) {
+    ""
+  } else {
+    "\nThe full size runs out of {shortage_text(recommended)} instead, which this model doesn't show."
+  }
+
   "{opening}\n{unicode.format_table(rows, [:left, :right, :right])}"
     + "Every kind of overhead matches too, and one more day ran out of "
-    + "{resource_text(passed.refused_for)}."
+    + "{resource_text(passed.refused_for)}.{caveat}"
 }
 
 fn usage_row(label: Str, passed: Trial, figure: fn(Usage) -> Int) -> List<Text> {

@@ -1,8 +1,9 @@
 // Chooses how large a volume to build, since the simulated disk keeps all but the contents of files
 // in memory.
-import ./cost
-import ./forecast { Forecast, Resource, runs_out }
+import ./cost { Day }
+import ./forecast { Forecast, Resource, fits, needs_after, runs_out }
 import ./geometry { Geometry }
+import ./needs
 
 // What the disk spends on finding a block that it keeps, and the audit on queuing a record.
 const bytes_per_kept_block = 96
@@ -12,8 +13,8 @@ const bytes_per_queued_record = 16
 pub data TooLarge { needed: Int }
 
 // Returns the forecast itself if its volume can be built in this much memory. Otherwise it halves
-// the device and the records together until it can be, and returns the forecast for that model. If
-// a half wouldn't hold a day, the model is cut to just one.
+// the volume and its records together until it can be, and returns the forecast for that model. If
+// a half wouldn't hold a day, or would run out of something else, the days are halved instead.
 pub fn to_fit(full_size: Forecast, memory: Size) -> Forecast fails TooLarge {
   require full_size.usage.days > 0
   claim if succeeds { result.geometry.layout == full_size.geometry.layout }
@@ -33,8 +34,9 @@ pub fn to_fit(full_size: Forecast, memory: Size) -> Forecast fails TooLarge {
   var model = full_size
   while memory_needed(model) > memory {
     invariant model.day == full_size.day and model.usage.days > 0
+    invariant if can_be_modeled(full_size) { runs_out_like(model, full_size) }
 
-    model = halved(model) else cut_to_days(full_size, 1)
+    model = halved(model, full_size) else cut_to_days(full_size, max(model.usage.days / 2, 1))
   }
 
   model
@@ -56,22 +58,42 @@ spec fn lacks(volume: Forecast, resource: Resource) -> Bool {
   runs_out(volume.geometry, volume.day, volume.usage.days + 1, resource)
 }
 
-// Returns a model that has just the records and blocks that these days take.
+// Returns a model that holds these days. It has just what they take of whatever the full size runs
+// out of, and enough of the rest for one more.
 fn cut_to_days(full_size: Forecast, days: Size) -> Forecast {
   require days <= full_size.usage.days
   claim result.day == full_size.day and result.usage.days == days
+  claim if can_be_modeled(full_size) { runs_out_like(result, full_size) }
 
   day = full_size.day
-  taken = cost.of_root(day.layout, days).plus(days, day.cost)
-  Forecast.of(full_size.geometry.cut_to(taken.records, taken.blocks()), day)
+  shortages = full_size.shortages()
+  heap_blocks = blocks_for(day, if shortages.has(:blocks) { days } else { days + 1 })
+
+  // It has to run out of something, so that's records unless it's blocks alone.
+  has_spare_records = not shortages.has(:records) and blocks_for(day, days + 1) > heap_blocks
+  records = 1 + (if has_spare_records { days + 1 } else { days }) * day.cost.records
+  geometry = full_size.geometry.cut_to(records, heap_blocks)
+
+  proof needs.root_only_grows(day.layout, days, days + 1)
+  prove fits(full_size.geometry, day, days)
+  prove fits(geometry, day, days) and not fits(geometry, day, days + 1)
+  Forecast.of(geometry, day)
 }
 
-// Returns none if half of the volume wouldn't hold a day.
-fn halved(model: Forecast) -> Forecast? {
+fn blocks_for(day: Day, days: Size) -> Int {
+  claim result == needs_after(day, days).blocks()
+
+  cost.of_root(day.layout, days).blocks() + days * day.cost.blocks()
+}
+
+// Returns none if half of the model wouldn't hold a day, or wouldn't run out as the full size does.
+fn halved(model: Forecast, full_size: Forecast) -> Forecast? {
   whole = model.geometry
-  half = try Geometry.of(whole.layout, whole.device_size / 2, whole.records.ceil_div(2))
+  size = whole.blocks * whole.layout.block_size  // The device may be beyond its pointers' reach.
+  half = try Geometry.of(whole.layout, size / 2, whole.records.ceil_div(2))
   smaller = Forecast.of(half, model.day)
-  if smaller.usage.days > 0 { smaller } else { none }
+  is_alike = smaller.shortages().all(resource => full_size.shortages().has(resource))
+  if smaller.usage.days > 0 and is_alike { smaller } else { none }
 }
 
 // An estimate, which allows for the day that's begun and doesn't fit.

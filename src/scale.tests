@@ -31,6 +31,11 @@ test "a model keeps the share of records, and stays within its memory" {
   expect 800_000 < built.disk.stored_blocks() * (512 + bytes_per_kept_block) <= 2_000_000
 }
 
+test "a model of a device that's beyond its pointers' reach has half of the volume's blocks" {
+  full_size = forecast_of(readings, 1 << 50, :chain)
+  expect to_fit(full_size, memory_needed(full_size) - 1).geometry.blocks == 1 << 31
+}
+
 test "the estimate of memory covers the disk's blocks, and the audit's copy of the bitmaps" {
   // These are mostly bitmap, chain or pointers, mostly folders' blocks, and mostly records.
   (text, device_size) = each(
@@ -119,6 +124,8 @@ test "the memory that's asked for is a day's, whatever the winner has to spare" 
 test "a model in any memory runs out as the winner does" (drawn: Winner, memory: (Few, Power)) {
   winner = drawn.forecast() else return
   model = to_fit(winner, memory.0 << (memory.1 / 2 + 10)) catch TooLarge { .. } { return }
+  expect 1 <= model.usage.days <= winner.usage.days
+
   is_root_limit = winner.shortages() == [:reach] or winner.day.cost.blocks() == 0
   if winner.shortages().has(:records) or not is_root_limit {
     expect model.shortages().all(resource => winner.shortages().has(resource))
