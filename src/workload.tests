@@ -31,6 +31,10 @@ test "a file from Windows is read, and so are tabs" {
   expect parse("\u{feff}2 folders name 1\r\n\t3 files name 1 size 0\r\n").files == 6
 }
 
+test "a comment ends with its line, even if that ends in a carriage return alone" {
+  expect parse("40 folders name 12  # instruments\r  360 files name 28 size 180\r").files == 14_400
+}
+
 test "a mistake is reported with its line" {
   expect parse("") fails :empty
   expect parse("0 files name 1 size 1") fails :empty
