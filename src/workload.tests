@@ -87,6 +87,7 @@ fn Workload.listing(self, shape: Size = 0, folder: Str = "") -> List<(Text, Int)
 }
 
 test "each line is read into the folder that it's indented under" (steps: Steps) {
+  line_end = each("", "  # a comment") + each("\n", "\r\n", "\r")
   var text = "", expected = List<(Text, Int)>(), open = List<(NameSize, Few)>()
   for step in steps {
     var folder = "", copies = 1
@@ -98,11 +99,11 @@ test "each line is read into the folder that it's indented under" (steps: Steps)
     indent = "  ".repeat(open.size)
     match step {
       :files(count, name, size) => {
-        text.add("{indent}{count} files name {name} size {size}\n")
+        text.add("{indent}{count} files name {name} size {size}{line_end}")
         expected.push(("{folder}/{name} of {size}", copies * count))
       }
       :open(count, name) => {
-        text.add("{indent}{count} folders name {name}\n")
+        text.add("{indent}{count} folders name {name}{line_end}")
         expected.push(("{folder}/{name}", copies * count))
         open.push((name, count))
       }
@@ -116,4 +117,13 @@ test "each line is read into the folder that it's indented under" (steps: Steps)
   } else {
     expect parse(text).listing() == expected
   }
+
+  // A mistake after them is reported on the right line.
+  lines = steps.count(step => step is not :close)
+  _ = parse("{text}oops") catch e {
+    expect e == :line(lines + 1, :bad_form)
+    return
+  }
+
+  expect false
 }
