@@ -33,5 +33,6 @@
 - Only the lengths of names matter. They aren't checked for whether they could all be different.
 - The indirect and chain schemes reach 2^32 blocks. The rest of a larger device is overhead.
 - Unused records are overhead, and not free space. "Blocks used" leaves out the bitmaps and tables.
+- A workload's lines can end in LF, CR LF or CR.
 - A number can have underscores, but no points or commas, since `1.000` could mean two things.
 - Percentages are rounded down.

@@ -92,7 +92,10 @@ pub fn parse(text: Str) -> Workload fails Invalid {
   var workload = Workload { shapes: [Shape { copies: 1 }], files: 0, folders: 1, bytes: 0 }
   var levels = List<Level>()
   var new_shape: Size? = 0
-  for index, whole_line in text.trim_prefix("\u{feff}").lines() {
+
+  // `lines` doesn't end a line at a CR alone, so a comment would run on past it.
+  plain_text = text.trim_prefix("\u{feff}").replace("\r\n", "\n").replace("\r", "\n")
+  for index, whole_line in plain_text.lines() {
     (line, _) = whole_line.cut('#')
     if line.is_blank() { continue }
     indent = line[..line.size - line.trim_start().size]
