@@ -19,8 +19,8 @@ type BlockOption = ByteSize
 
 // Finds the volume geometry that holds the most days of a workload, and checks it by building it.
 // WORKLOAD is a file, or - for standard input, that describes one day in lines such as
-// `24 folders name 7` and, indented under it, `5000 files name 28 size 180`. Repeat an option to
-// compare several values, or leave it out to compare the usual ones.
+// `24 folders name 7` and, indented under it, `5000 files name 28 size 180`. Where an option can be
+// repeated, repeat it to compare several values, or leave it out to compare the usual ones.
 data Options {
   workload: cli.FileOrDash,
   device: ByteSize,  // the size of the device, such as 4TB or 512GiB
@@ -39,7 +39,8 @@ Options is cli.Cli {
   block_size as "--block-size SIZE",
   inline as "--inline SIZE",
   pointers as "--pointers",
-  records as "--records COUNT"
+  records as "--records COUNT",
+  memory as "--memory SIZE"
 }
 
 table Exit  | code: u8 {

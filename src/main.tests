@@ -162,6 +162,7 @@ test "the usual choices and memory are those that README.md gives" with scenario
     expect run_command("lab --device 1GB --no-build")
       == run_command("lab --device 1GB --no-build {named}")
     expect run_command("--help").stdout.contains("1GiB")
+    expect run_command("--help").stdout.contains("--memory SIZE")
   })
 }
 
