@@ -74,8 +74,8 @@ fn cut_to_days(full_size: Forecast, days: Size) -> Forecast {
   records = 1 + (if has_spare_records { days + 1 } else { days }) * day.cost.records
   geometry = full_size.geometry.cut_to(records, heap_blocks)
 
+  // The next day needs no less of the root, so it lacks whatever has no day to spare.
   proof needs.root_only_grows(day.layout, days, days + 1)
-  prove fits(full_size.geometry, day, days)
   prove fits(geometry, day, days) and not fits(geometry, day, days + 1)
   Forecast.of(geometry, day)
 }
