@@ -7,6 +7,11 @@
   winner that's too large to simulate in memory is built on a smaller device, and the report says so.
 - **What is a day of results?** The workload describes one day, and every day is the same. Only
   whole days count, and nothing is ever deleted.
+- **Which runs out first, within one day?** If the next day lacks both records and blocks, both are
+  named, even with 99% of the records used and 52% of the blocks. Naming one would need the order in
+  which a day's files are written, which a workload doesn't give.
+- **Should speed count?** Only space is weighed, so small blocks often win, even on a disk with 4 KiB
+  sectors that can't use them. The usual block sizes could start at 4 KiB instead.
 
 ## Rules that must always hold
 1. The block use that was predicted is the use that's measured on the built volume.
@@ -16,14 +21,12 @@
    I was told.
 5. Comparing candidates takes no longer for billions of files than for a few.
 6. I'm never told that a volume was built and checked unless it was.
+7. A scale model runs out of what the winner does, or I'm told that it doesn't.
 
 ## Other rules that a user would notice
-- Only space is weighed, and not speed, so small blocks often win. On a disk with 4 KiB sectors,
-  name the block sizes that it can use.
-- Of two candidates that hold as many days, the winner has more room left in the fuller of its
-  records and blocks. After that, it's the one that was tried first.
-- If records and blocks run out on the same day, both are named. "Pointers" run out when a file or
-  folder is longer than the indirect scheme can describe.
+- Of two candidates that hold as many days, the winner has the larger share left, to a billionth,
+  of the fuller of its records and blocks. After that, it's the one that was tried first.
+- "Pointers" run out when a file or folder is longer than the indirect scheme can describe.
 - Where a half wouldn't hold a day, or would run out of something else, a model isn't in proportion.
   It has just what its days take of whatever the winner runs out of, and a day more of the rest.
 - A combination that can't be formatted is left out, and isn't counted as tried.
