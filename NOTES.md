@@ -1,29 +1,42 @@
 # Notes
 
 ## Open questions about the spec
-- **Which file system?** The spec names none, so the program has its own format, with the usual
-  parts of one. Its figures are exact for that format, and only a guide to ext4 or FAT.
-- **Must a volume of billions of files be built?** The spec asks that of the comparison alone. A
-  winner that's too large to simulate in memory is built on a smaller device, and the report says so.
-- **What is a day of results?** The workload describes one day, and every day is the same. Only
-  whole days count, and nothing is ever deleted.
-- **Which runs out first, within one day?** If the next day lacks both records and blocks, both are
-  named, even with 99% of the records used and 52% of the blocks. Naming one would need the order in
-  which a day's files are written, which a workload doesn't give.
-- **Should speed count?** Only space is weighed, so small blocks often win, even on a disk with 4 KiB
-  sectors that can't use them. The usual block sizes could start at 4 KiB instead.
+None.
 
 ## Rules that must always hold
-1. The block use that was predicted is the use that's measured on the built volume.
-2. Data, overhead and free space add up exactly to the size of the device.
-3. The recommended candidate holds at least as many days as any other that was tried.
-4. A volume never runs out before the day that I was told, and it does run out on that day, of what
-   I was told.
-5. Comparing candidates takes no longer for billions of files than for a few.
+1. For every workload, the use that was predicted is the use that's measured on the built volume.
+2. For every workload, data, overhead and free space add up exactly to the size of the device.
+3. No candidate that was tried could promise more days than the recommended one.
+4. A volume that's filled with one workload never runs out before the day that I was told, and it
+   does run out on that day, of what I was told.
+5. Comparing candidates takes no longer for billions of files than for a few. Its time may grow in
+   proportion to the number of workloads.
 6. I'm never told that a volume was built and checked unless it was.
 7. A scale model runs out of what the winner does, or I'm told that it doesn't.
+8. Whichever of my workloads each day turns out to be, in any order, the recommended volume holds at
+   least the days that I was promised.
 
 ## Other rules that a user would notice
+- The figures are for the program's own format, and only a guide to ext4 or FAT.
+- A scale model is enough for a winner that's too large to build, so long as the report says so.
+- Each workload is a day that might happen. Only whole days count, and nothing is ever deleted.
+- A day that lacks two resources names both, even at 99% of the records and 52% of the blocks.
+- Only space is weighed, and not speed, and the usual block sizes start at 512.
+- A candidate is one layout and one record count for all the workloads. Its days are the fewest that
+  it holds of any. Its "used" and "blocks used" are each the most that any has used after those days,
+  and it "runs out of" everything that any lacks on the next.
+- `fitted` is the count for a day with the most records of any workload and the most blocks of any.
+- Several workloads are each named as typed, in the order given. A lone one isn't named, unless it
+  can't be read.
+- Each workload's build is what it would get alone for the winner's layout and record count. Each may
+  use all of `--memory`, which bounds the whole run, so they're built one at a time.
+- A workload that's too large to build gets no heading. Standard error names it and the memory that
+  would do, the others are still built, and the exit code is 3.
+- A mismatch gets no heading either. It names its workload and ends the run with 4, even after a 3.
+- The first workload that's unreadable, empty or malformed is named, with the line if there is one,
+  and nothing is printed.
+- `-` twice is refused before anything is read. Any other name may be repeated: it's read once, and
+  reported and built each time.
 - Of two candidates that hold as many days, the winner has the larger share left, to a billionth,
   of the fuller of its records and blocks. After that, it's the one that was tried first.
 - "Pointers" run out when a file or folder is longer than the indirect scheme can describe.
