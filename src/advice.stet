@@ -42,7 +42,7 @@ fn Candidate.of(rule: RecordRule, device_size: Size, day: Day) -> Candidate? {
 
   claim if can_format(device_size, day.layout, rule) { result is not none }
 
-  Candidate { rule, forecast: Forecast.of(try rule.geometry(device_size, day), day) }
+  Candidate { rule, forecast: Forecast.of(try rule.geometry(device_size, day.demand()), day) }
 }
 
 pub spec fn can_format(device_size: Size, layout: Layout, rule: RecordRule) -> Bool {

@@ -2,7 +2,9 @@
 // on how many lines a workload has, and not on how many files.
 part proofs/cost
 
-import ./geometry { Layout, day_name_size, entry_header_size, indirect_levels, max_extent_blocks }
+import ./geometry {
+  Layout, RecordCount, day_name_size, entry_header_size, indirect_levels, max_extent_blocks,
+}
 import ./needs { Needs, Packing }
 import ./workload { Group, NameSize, Shape, Workload }
 
@@ -60,6 +62,23 @@ pub spec fn Day.is_of(self, workload: Workload) -> Bool {
   @cost.needs() == needs.of_day(@layout, workload)
     and @cost.records == workload.files + workload.folders
     and @cost.needs().file_bytes() == workload.bytes
+}
+
+// What a day takes of the things that can run out, which is all that decides how many days fit.
+pub data Demand { layout: Layout, records: RecordCount, blocks: Int, is_out_of_reach: Bool }
+  where blocks >= 0
+
+pub fn Day.demand(self) -> Demand {
+  spec needed = @cost.needs()
+  claim result.layout == @layout and result.is_out_of_reach == needed.is_out_of_reach
+  claim result.records == needed.records and result.blocks == needed.blocks()
+
+  Demand {
+    layout: @layout,
+    records: @cost.records,
+    blocks: @cost.blocks(),
+    is_out_of_reach: @cost.is_out_of_reach,
+  }
 }
 
 pub fn of_day(layout: Layout, workload: Workload) -> Day {

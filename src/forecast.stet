@@ -1,5 +1,5 @@
 // How many days a volume will hold, what will run out, and where its bytes will have gone by then.
-import ./cost { Cost, Day }
+import ./cost { Cost, Day, Demand }
 import ./geometry { Geometry }
 import ./needs { Needs }
 import ./space { Space, Usage }
@@ -16,7 +16,9 @@ pub type Forecast {
   claim @day.layout == @geometry.layout
 
   // Every day that's promised fits, and no later one does.
-  claim every days: Size { fits(@geometry, @day, days) == (days <= @usage.days) }
+  claim every days: Size {
+    fits(@geometry, @day.demand(), days) == (days <= @usage.days)
+  }
 
   // The records, blocks and data that are used are just what the root and those days need.
   claim @usage.records == needs_after(@day, @usage.days).records
@@ -37,22 +39,22 @@ pub spec fn needs_after(day: Day, days: Int) -> Needs {
   needs.of_root(day.layout, days).plus(days, day.cost.needs())
 }
 
-pub spec fn runs_out(geometry: Geometry, day: Day, days: Int, resource: Resource) -> Bool {
-  needed = needs_after(day, days)
+pub spec fn runs_out(geometry: Geometry, day: Demand, days: Int, resource: Resource) -> Bool {
+  root = needs.of_root(day.layout, days)
   match resource {
-    :records => needed.records > geometry.records
-    :blocks => needed.blocks() > geometry.heap_blocks
-    :reach => needed.is_out_of_reach
+    :records => root.records + days * day.records > geometry.records
+    :blocks => root.blocks() + days * day.blocks > geometry.heap_blocks
+    :reach => root.is_out_of_reach or (days > 0 and day.is_out_of_reach)
   }
 }
 
-pub spec fn fits(geometry: Geometry, day: Day, days: Int) -> Bool {
+pub spec fn fits(geometry: Geometry, day: Demand, days: Int) -> Bool {
   not runs_out(geometry, day, days, :records)
     and not runs_out(geometry, day, days, :blocks)
     and not runs_out(geometry, day, days, :reach)
 }
 
-proof fn fewer_days_fit(geometry: Geometry, day: Day, fewer: Int, more: Int) {
+proof fn fewer_days_fit(geometry: Geometry, day: Demand, fewer: Int, more: Int) {
   require 0 <= fewer <= more
   claim if fits(geometry, day, more) { fits(geometry, day, fewer) }
 
@@ -62,6 +64,12 @@ proof fn fewer_days_fit(geometry: Geometry, day: Day, fewer: Int, more: Int) {
 pub fn Forecast.of(geometry: Geometry, day: Day) -> Forecast {
   proved require day.layout == geometry.layout
   claim result.geometry == geometry and result.day == day
+
+  Forecast { geometry, day, usage: usage_after(geometry, day, days_held(geometry, day.demand())) }
+}
+
+pub fn days_held(geometry: Geometry, day: Demand) -> Size {
+  claim every days: Size { fits(geometry, day, days) == (days <= result) }
 
   // Each day takes a record and so does the root, so there are fewer days than records.
   var fitting: Size = 0, too_many: Size = geometry.records
@@ -81,7 +89,7 @@ pub fn Forecast.of(geometry: Geometry, day: Day) -> Forecast {
     }
   }
 
-  Forecast { geometry, day, usage: usage_after(geometry, day, fitting) }
+  fitting
 }
 
 // Returns what there isn't enough of for the first day that doesn't fit.
@@ -89,25 +97,32 @@ pub fn Forecast.shortages(self) -> List<Resource> {
   // Something is always named, and what's named is just what runs out on that day.
   claim not result.is_empty()
   claim every resource: Resource {
-    result.has(resource) == runs_out(@geometry, @day, @usage.days + 1, resource)
+    result.has(resource) == runs_out(@geometry, @day.demand(), @usage.days + 1, resource)
   }
 
-  next_day: Size = @usage.days + 1
-  root = cost.of_root(@day.layout, next_day)
-  Resource.all.filter(resource => lacks(@geometry, root, @day.cost, next_day, resource))
+  shortages_for(@geometry, @day.demand(), @usage.days + 1)
 }
 
-fn holds(geometry: Geometry, day: Day, days: Size) -> Bool {
+pub fn shortages_for(geometry: Geometry, day: Demand, days: Size) -> List<Resource> {
+  claim every resource: Resource {
+    result.has(resource) == runs_out(geometry, day, days, resource)
+  }
+
+  root = cost.of_root(day.layout, days)
+  Resource.all.filter(resource => lacks(geometry, root, day, days, resource))
+}
+
+fn holds(geometry: Geometry, day: Demand, days: Size) -> Bool {
   claim result == fits(geometry, day, days)
 
   root = cost.of_root(day.layout, days)
-  not Resource.all.any(resource => lacks(geometry, root, day.cost, days, resource))
+  not Resource.all.any(resource => lacks(geometry, root, day, days, resource))
 }
 
-fn lacks(geometry: Geometry, root: Cost, day: Cost, days: Size, resource: Resource) -> Bool {
+fn lacks(geometry: Geometry, root: Cost, day: Demand, days: Size, resource: Resource) -> Bool {
   match resource {
     :records => root.records + i128(days) * day.records > geometry.records
-    :blocks => root.blocks() + i128(days) * day.blocks() > geometry.heap_blocks
+    :blocks => root.blocks() + i128(days) * day.blocks > geometry.heap_blocks
     :reach => root.is_out_of_reach or (days > 0 and day.is_out_of_reach)
   }
 }

@@ -70,6 +70,6 @@ test "the search finds the first day that doesn't fit" (
   text = "1 file name 1 size {size}"
   result = forecast(text, (Int(blocks) + 80) * 512, Int(records) + 1, scheme)
   for days in 0..=200 {
-    expect holds(result.geometry, result.day, days) == (days <= result.usage.days)
+    expect holds(result.geometry, result.day.demand(), days) == (days <= result.usage.days)
   }
 }

@@ -1,7 +1,7 @@
 // Ways to choose how many records a volume is formatted with.
 part proofs/record_rule
 
-import ./cost { Day }
+import ./cost { Demand }
 import ./forecast { fits }
 import ./geometry { Geometry, RecordCount }
 import ./needs
@@ -43,14 +43,14 @@ pub spec fn RecordRule.allows(self, volume: Geometry) -> Bool {
   }
 }
 
-pub spec fn holds_as_many(volume: Geometry, other: Geometry, day: Day) -> Bool {
+pub spec fn holds_as_many(volume: Geometry, other: Geometry, day: Demand) -> Bool {
   every days: Size {
     if fits(other, day, days) { fits(volume, day, days) }
   }
 }
 
 // Returns none if the device can't be formatted by this rule.
-pub fn RecordRule.geometry(self, device_size: Size, day: Day) -> Geometry? {
+pub fn RecordRule.geometry(self, device_size: Size, day: Demand) -> Geometry? {
   claim if result is some(volume) { volume.is_on(day.layout, device_size) and @allows(volume) }
   claim every other: Geometry {
     if other.is_on(day.layout, device_size) and @allows(other) { result is not none }
@@ -83,7 +83,7 @@ pub fn RecordRule.geometry(self, device_size: Size, day: Day) -> Geometry? {
 // Returns the most records that still leave enough blocks for the files that they would describe.
 // What's left after the last whole day is shared between records and blocks as the workload would
 // use it.
-fn fitted_count(device_size: Size, day: Day) -> RecordCount {
+fn fitted_count(device_size: Size, day: Demand) -> RecordCount {
   claim is_last_with_enough_blocks(device_size, day, result)
 
   // One record is the least that there can be, so it's the answer if no count leaves enough.
@@ -100,11 +100,11 @@ fn fitted_count(device_size: Size, day: Day) -> RecordCount {
   enough
 }
 
-fn leaves_enough_blocks(device_size: Size, day: Day, records: RecordCount) -> Bool {
+fn leaves_enough_blocks(device_size: Size, day: Demand, records: RecordCount) -> Bool {
   claim result == has_enough_blocks(device_size, day, records)
 
   geometry = Geometry.of(day.layout, device_size, records) else return false
   items = records - 1  // The root takes one.
-  spare_blocks = geometry.heap_blocks - cost.of_root(day.layout, items / day.cost.records).blocks()
-  i128(items) * day.cost.blocks() <= i128(spare_blocks) * day.cost.records
+  spare_blocks = geometry.heap_blocks - cost.of_root(day.layout, items / day.records).blocks()
+  i128(items) * day.blocks <= i128(spare_blocks) * day.records
 }

@@ -55,7 +55,7 @@ spec fn runs_out_like(model: Forecast, full_size: Forecast) -> Bool {
 }
 
 spec fn lacks(volume: Forecast, resource: Resource) -> Bool {
-  runs_out(volume.geometry, volume.day, volume.usage.days + 1, resource)
+  runs_out(volume.geometry, volume.day.demand(), volume.usage.days + 1, resource)
 }
 
 // Returns a model that holds these days. It has just what they take of whatever the full size runs
@@ -76,7 +76,7 @@ fn cut_to_days(full_size: Forecast, days: Size) -> Forecast {
 
   // The next day needs no less of the root, so it lacks whatever has no day to spare.
   proof needs.root_only_grows(day.layout, days, days + 1)
-  prove fits(geometry, day, days) and not fits(geometry, day, days + 1)
+  prove fits(geometry, day.demand(), days) and not fits(geometry, day.demand(), days + 1)
   Forecast.of(geometry, day)
 }
 

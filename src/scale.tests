@@ -8,7 +8,7 @@ const readings = "3 folders name 2\n  100 files name 20 size 180\n  1 file name 
 fn forecast_of(text: Str, device_size: Size, scheme: Scheme = :extents) -> Forecast {
   layout = Layout { block_size: 512, inline_size: 224, scheme }
   day = cost.of_day(layout, workload.parse(text))
-  Forecast.of(RecordRule.fitted.geometry(device_size, day) else panic("it fits"), day)
+  Forecast.of(RecordRule.fitted.geometry(device_size, day.demand()) else panic("it fits"), day)
 }
 
 test "a volume that fits in memory is built at full size" {
@@ -92,7 +92,7 @@ fn Winner.forecast(self) -> Forecast? {
   day = cost.of_day(layout, workload.parse(text))
   rule: RecordRule = if @records is some((few, power)) { :exactly(few << power) } else { :fitted }
   device_size = @device_size.0 << (52 - @device_size.1)
-  winner = Forecast.of(try rule.geometry(device_size, day), day)
+  winner = Forecast.of(try rule.geometry(device_size, day.demand()), day)
   if winner.usage.days > 0 { winner } else { none }
 }
 
@@ -100,7 +100,7 @@ fn Winner.forecast(self) -> Forecast? {
 fn two_days_of(winner: Forecast) -> Forecast {
   var device_size: Size = 512
   loop {
-    if RecordRule.fitted.geometry(device_size, winner.day) is some(geometry) {
+    if RecordRule.fitted.geometry(device_size, winner.day.demand()) is some(geometry) {
       small = Forecast.of(geometry, winner.day)
       if small.usage.days >= 2 { return small }
     }

@@ -5,7 +5,7 @@ import ./workload as workloads { NameSize }
 
 fn forecast_of(text: Str, layout: Layout, device_size: Size, rule: RecordRule) -> Forecast? {
   day = cost.of_day(layout, workloads.parse(text))
-  Forecast.of(try rule.geometry(device_size, day), day)
+  Forecast.of(try rule.geometry(device_size, day.demand()), day)
 }
 
 fn built(text: Str, layout: Layout, device_size: Size, rule: RecordRule) -> Trial {

@@ -1,19 +1,18 @@
 part of record_rule
 
-spec fn has_enough_blocks(device_size: Size, day: Day, records: Int) -> Bool {
+spec fn has_enough_blocks(device_size: Size, day: Demand, records: Int) -> Bool {
   if not (1 <= records <= 1 << 56) { return false }
   volume = Geometry.of(day.layout, device_size, records) else return false
-  root = needs.of_root(day.layout, (records - 1) / day.cost.records)
-  (records - 1) * day.cost.needs().blocks()
-    <= (volume.heap_blocks - root.blocks()) * day.cost.records
+  root = needs.of_root(day.layout, (records - 1) / day.records)
+  (records - 1) * day.blocks <= (volume.heap_blocks - root.blocks()) * day.records
 }
 
-spec fn is_last_with_enough_blocks(device_size: Size, day: Day, records: Int) -> Bool {
+spec fn is_last_with_enough_blocks(device_size: Size, day: Demand, records: Int) -> Bool {
   (records == 1 or has_enough_blocks(device_size, day, records))
     and not has_enough_blocks(device_size, day, records + 1)
 }
 
-proof fn records_take_room(device_size: Size, day: Day, records: Int) {
+proof fn records_take_room(device_size: Size, day: Demand, records: Int) {
   claim if has_enough_blocks(device_size, day, records) {
     records * day.layout.record_size() <= device_size
   }
@@ -25,15 +24,15 @@ proof fn records_take_room(device_size: Size, day: Day, records: Int) {
   }
 }
 
-proof fn fitted_holds_as_many(fitted: Geometry, other: Geometry, day: Day, days: Size) {
+proof fn fitted_holds_as_many(fitted: Geometry, other: Geometry, day: Demand, days: Size) {
   require fitted.layout == day.layout and other.is_on(day.layout, fitted.device_size)
   require Geometry.of(day.layout, fitted.device_size, fitted.records) == fitted
   require is_last_with_enough_blocks(fitted.device_size, day, fitted.records)
   require fits(other, day, days)
   claim fits(fitted, day, days)
 
-  spec per_day = day.cost.records
-  spec blocks = day.cost.needs().blocks()
+  spec per_day = day.records
+  spec blocks = day.blocks
   spec root = needs.of_root(day.layout, days).blocks()
   if fitted.records <= days * per_day {
     prove fitted.records / per_day <= days
