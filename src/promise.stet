@@ -1,0 +1,67 @@
+// How many days a volume is sure to hold, if each may turn out to be any of several workloads.
+// Records and blocks run out separately, so it's enough to count a peak day, which takes the most
+// of each.
+import ./cost { Demand }
+import ./forecast { Resource, fits, runs_out }
+import ./geometry { Geometry, Layout }
+import ./needs
+import ./workload { Workload }
+
+// The records and the blocks may be different workloads'.
+pub fn peak_day(layout: Layout, workloads: [Workload]) -> Demand {
+  require workloads.size > 0
+
+  var peak = cost.of_day(layout, workloads[0]).demand()
+  for at in 1..workloads.size {
+    day = cost.of_day(layout, workloads[at]).demand()
+    peak = Demand {
+      layout,
+      records: max(peak.records, day.records),
+      blocks: max(peak.blocks, day.blocks),
+      is_out_of_reach: peak.is_out_of_reach or day.is_out_of_reach,
+    }
+  }
+
+  peak
+}
+
+pub type Promise {
+  pub readonly geometry: Geometry,
+  pub readonly peak: Demand,
+  pub readonly days: Size,
+  pub readonly records_used: Size,
+  pub readonly blocks_used: Size,
+}
+  claim @peak.layout == @geometry.layout
+
+  // Every peak day that's promised fits, and no later one does.
+  claim every days: Size { fits(@geometry, @peak, days) == (days <= @days) }
+
+  // What's used is just what the root and those days take.
+  claim @records_used == 1 + @days * @peak.records
+  claim @blocks_used == needs.of_root(@peak.layout, @days).blocks() + @days * @peak.blocks
+
+pub fn Promise.of(geometry: Geometry, peak: Demand) -> Promise {
+  proved require peak.layout == geometry.layout
+  claim result.geometry == geometry and result.peak == peak
+
+  days = forecast.days_held(geometry, peak)
+  root = cost.of_root(peak.layout, days)
+  Promise {
+    geometry,
+    peak,
+    days,
+    records_used: root.records + days * peak.records,
+    blocks_used: root.blocks() + days * peak.blocks,
+  }
+}
+
+// Returns everything that any workload lacks on the day after those that are promised.
+pub fn Promise.shortages(self) -> List<Resource> {
+  claim not result.is_empty()
+  claim every resource: Resource {
+    result.has(resource) == runs_out(@geometry, @peak, @days + 1, resource)
+  }
+
+  forecast.shortages_for(@geometry, @peak, @days + 1)
+}
