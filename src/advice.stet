@@ -1,8 +1,9 @@
-// Tries every combination of the choices, and picks the one that holds the most days.
+// Tries every combination of the choices, and picks the one that promises the most days.
 import parallel
-import ./cost { Day }
+import ./cost { Demand }
 import ./forecast { Forecast }
 import ./geometry { BlockSize, Geometry, Layout, Scheme }
+import ./promise { Promise }
 import ./record_rule { RecordRule }
 import ./workload { Workload }
 
@@ -20,43 +21,53 @@ pub spec fn Choices.offer(self, layout: Layout) -> Bool {
     and @schemes.has(layout.scheme)
 }
 
-pub type Candidate { pub readonly rule: RecordRule, pub readonly forecast: Forecast }
-  claim @rule.allows(@forecast.geometry)
+pub type Candidate { pub readonly rule: RecordRule, pub readonly promise: Promise }
+  claim @rule.allows(@promise.geometry)
 
   // No other count of records holds more days than the fitted one.
-  claim every other: Forecast {
+  claim every other: Promise {
     if @rule is :fitted
-        and other.day == @forecast.day
-        and other.geometry.device_size == @forecast.geometry.device_size {
-      other.usage.days <= @forecast.usage.days
+        and other.peak == @promise.peak
+        and other.geometry.device_size == @promise.geometry.device_size {
+      other.days <= @promise.days
     }
   }
 
 // Returns none if the device can't be formatted by this rule.
-fn Candidate.of(rule: RecordRule, device_size: Size, day: Day) -> Candidate? {
+fn Candidate.of(rule: RecordRule, device_size: Size, peak: Demand) -> Candidate? {
   claim if result is some(candidate) {
     candidate.rule == rule
-      and candidate.forecast.day == day
-      and candidate.forecast.geometry.device_size == device_size
+      and candidate.promise.peak == peak
+      and candidate.promise.geometry.device_size == device_size
   }
 
-  claim if can_format(device_size, day.layout, rule) { result is not none }
+  claim if can_format(device_size, peak.layout, rule) { result is not none }
 
-  Candidate { rule, forecast: Forecast.of(try rule.geometry(device_size, day.demand()), day) }
+  Candidate { rule, promise: Promise.of(try rule.geometry(device_size, peak), peak) }
 }
 
 pub spec fn can_format(device_size: Size, layout: Layout, rule: RecordRule) -> Bool {
   any volume: Geometry { volume.is_on(layout, device_size) and rule.allows(volume) }
 }
 
-pub fn Candidate.days(self) -> Size { @forecast.usage.days }
-pub fn Candidate.layout(self) -> Layout { @forecast.geometry.layout }
+pub fn Candidate.days(self) -> Size { @promise.days }
+pub fn Candidate.layout(self) -> Layout { @promise.geometry.layout }
+
+pub fn Candidate.filled_with(self, workload: Workload) -> Forecast {
+  claim result.geometry == @promise.geometry and result.day.is_of(workload)
+
+  // However many days it holds, every file and folder has a record, and every byte is counted once.
+  claim result.usage.records == 1 + result.usage.days * (workload.files + workload.folders)
+  claim result.usage.space.data() == result.usage.days * workload.bytes
+
+  Forecast.of(@promise.geometry, cost.of_day(@layout(), workload))
+}
 
 // Sorts the best first. Of two that hold as many days, the better has more room left in whichever
 // of its records and blocks is fuller.
 pub fn Candidate.rank(self) -> (Int, Int) {
-  records = billionths(@forecast.usage.records, @forecast.geometry.records)
-  blocks = billionths(@forecast.usage.blocks, @forecast.geometry.heap_blocks)
+  records = billionths(@promise.records_used, @promise.geometry.records)
+  blocks = billionths(@promise.blocks_used, @promise.geometry.heap_blocks)
   (-@days(), max(records, blocks))
 }
 
@@ -67,7 +78,7 @@ fn billionths(part: Size, whole: Size) -> Int {
 pub type Advice { pub readonly candidates: List<Candidate>, pub readonly winner: Candidate }
   // The recommended candidate was tried, and holds at least as many days as any other.
   claim @candidates.has(@winner)
-  claim every other in @candidates { other.forecast.usage.days <= @winner.forecast.usage.days }
+  claim every other in @candidates { other.promise.days <= @winner.promise.days }
 
 // Returns none if there are no candidates.
 pub fn Advice.of(candidates: [Candidate]) -> Advice? {
@@ -78,16 +89,11 @@ pub fn Advice.of(candidates: [Candidate]) -> Advice? {
 }
 
 // Returns a candidate for each combination that the device can be formatted with.
-pub fn try_all(choices: Choices, workload: Workload, device_size: Size) -> List<Candidate> {
-  // Each is one that was asked for, and is forecast for this workload on this device.
-  claim every candidate in result { candidate.answers(choices, workload, device_size) }
+pub fn try_all(choices: Choices, workloads: [Workload], device_size: Size) -> List<Candidate> {
+  require workloads.size > 0
 
-  // However many days it holds, every file and folder has a record, and every byte is counted once.
-  claim every candidate in result {
-    usage = candidate.forecast.usage
-    usage.records == 1 + usage.days * (workload.files + workload.folders)
-      and usage.space.data() == usage.days * workload.bytes
-  }
+  // Each is one that was asked for, and its promise is for these workloads on this device.
+  claim every candidate in result { candidate.answers(choices, workloads, device_size) }
 
   // No combination is left out, unless no volume on this device could have it.
   claim every layout: Layout {
@@ -96,18 +102,18 @@ pub fn try_all(choices: Choices, workload: Workload, device_size: Size) -> List<
     }
   }
 
-  // Only this reads the workload's lines, and it's nearly all of the work if there are many.
-  days = parallel.map(choices.layouts(), layout => cost.of_day(layout, workload))
+  // Only this reads the workloads' lines, and it's nearly all of the work if there are many.
+  days = parallel.map(choices.layouts(), layout => promise.peak_day(layout, workloads))
 
   var candidates = List<Candidate>()
   for days_done, day in days {
-    invariant every candidate in candidates { candidate.answers(choices, workload, device_size) }
+    invariant every candidate in candidates { candidate.answers(choices, workloads, device_size) }
     invariant every earlier in days[..days_done] {
       has_each_rule(candidates, choices.record_rules, earlier.layout, device_size)
     }
 
     for done, rule in choices.record_rules {
-      invariant every candidate in candidates { candidate.answers(choices, workload, device_size) }
+      invariant every candidate in candidates { candidate.answers(choices, workloads, device_size) }
       invariant every earlier in days[..days_done] {
         has_each_rule(candidates, choices.record_rules, earlier.layout, device_size)
       }
@@ -124,14 +130,14 @@ pub fn try_all(choices: Choices, workload: Workload, device_size: Size) -> List<
 pub spec fn Candidate.answers(
   self,
   choices: Choices,
-  workload: Workload,
+  workloads: [Workload],
   device_size: Size,
 ) -> Bool {
-  layout = @forecast.geometry.layout
+  layout = @promise.geometry.layout
   choices.offer(layout)
     and choices.record_rules.has(@rule)
-    and @forecast.geometry.device_size == device_size
-    and @forecast.day.is_of(workload)
+    and @promise.geometry.device_size == device_size
+    and promise.is_peak_of(@promise.peak, workloads)
 }
 
 pub spec fn has_each_rule(
@@ -143,7 +149,7 @@ pub spec fn has_each_rule(
   every rule in rules {
     if can_format(device_size, layout, rule) {
       any candidate in tried {
-        candidate.rule == rule and candidate.forecast.geometry.layout == layout
+        candidate.rule == rule and candidate.promise.geometry.layout == layout
       }
     }
   }

@@ -1,7 +1,7 @@
 import ./workload as workloads
 
 fn advise(text: Str, device_size: Size, choices: Choices = Choices {}) -> Advice? {
-  Advice.of(try_all(choices, workloads.parse(text), device_size))
+  Advice.of(try_all(choices, [workloads.parse(text)], device_size))
 }
 
 test "every combination whose record fits its block is tried" {
@@ -18,7 +18,7 @@ test "just the combinations that can be formatted are tried, in order" {
     record_rules: [:exactly(4), :exactly(1000), :one_per(16_384)],
   }
 
-  tried = try_all(choices, workloads.parse("1 file name 1 size 1"), 16_384).map(candidate => {
+  tried = try_all(choices, [workloads.parse("1 file name 1 size 1")], 16_384).map(candidate => {
     layout = candidate.layout()
     "{layout.block_size} {layout.inline_size} {layout.scheme.name} {candidate.rule}"
   })
@@ -90,4 +90,38 @@ test "the winner holds the most days" (count: u32, size: u32, device_size: Size)
   advice =
     advise("{Int(count) + 1} files name 8 size {size % 70_000}", device_size, choices) else return
   expect advice.winner.days() == advice.candidates.map(candidate => candidate.days()).max()
+}
+
+test "the most files of one workload and the most bytes of another don't overflow" {
+  texts = ["{(1 << 50) - 1} files name 255 size 64", "1 file name 1 size 64PiB"]
+  tried = try_all(Choices {}, texts.map(text => workloads.parse(text)), 1 << 56)
+  expect Advice.of(tried)?.winner.days() == 0
+}
+
+test "no count of records holds more days of both workloads than the fitted one" (
+  blocks: u8,
+  small_files: u8,
+  large_size: u16,
+  inline_size: u8,
+  scheme: Scheme,
+) {
+  both = [
+    "{small_files % 8 + 1} files name 5 size 40",
+    "1 file name 9 size {large_size % 4000}",
+  ].map(text => workloads.parse(text))
+  device_size = (Int(blocks) + 5) * 512
+  var record_rules = List.filled_by(device_size / 64, index => RecordRule.exactly(index + 1))
+  record_rules.insert(0, :fitted)
+  choices = Choices {
+    block_sizes: [512],
+    inline_sizes: [inline_size],
+    schemes: [scheme],
+    record_rules,
+  }
+
+  tried = try_all(choices, both, device_size)
+  fewest =
+    tried.map(one => min(one.filled_with(both[0]).usage.days, one.filled_with(both[1]).usage.days))
+  expect tried.map(one => one.days()) == fewest
+  expect tried[0].rule == :fitted and tried[0].days() == fewest.max()
 }

@@ -76,14 +76,17 @@ fn main() -> u8 {
   claim before advice.try_all(compared, described, device_size) {
     any cli.read<Options>(_, _, _, _, _) returned given {
       compared == given.choices() and device_size == given.device.bytes
-    } and any read_workload(_) returned parsed { identical(parsed, described) }
+    }
+      and any read_workload(_) returned parsed {
+        described.size == 1 and identical(parsed, described[0])
+      }
   }
 
   // What's recommended was tried, holds a day, and holds as many as any other that was tried.
   claim before report.recommendation(shown) {
     shown.usage.days > 0 and any advice.try_all(_, _, _) returned all {
-      (any one in all { one.forecast == shown })
-        and every other in all { other.forecast.usage.days <= shown.usage.days }
+      (any one in all { one.promise.geometry == shown.geometry })
+        and every other in all { other.days() <= shown.usage.days }
     }
   }
 
@@ -99,7 +102,7 @@ fn main() -> u8 {
   options = cli.read<Options>("advisor") catch e { return cli.report(e) }
   day = read_workload(options.workload) catch e { return stop(:bad_input, "{e}") }
   choices = options.choices()
-  tried = advice.try_all(choices, day, options.device.bytes)
+  tried = advice.try_all(choices, [day], options.device.bytes)
   best = Advice.of(tried) else return stop(
     :no_fit,
     "no candidate can be formatted: a record has to fit in a block, and the tables on the device",
@@ -113,10 +116,11 @@ fn main() -> u8 {
   )
   if best.winner.days() == 0 { return stop(:no_fit, "no candidate holds a whole day") }
 
-  Console.print(report.recommendation(best.winner.forecast))
-  Console.print(report.space_table(best.winner.forecast.usage.space))
+  filled = best.winner.filled_with(day)
+  Console.print(report.recommendation(filled))
+  Console.print(report.space_table(filled.usage.space))
   if options.no_build { return Exit.done.code }
-  build(best.winner.forecast, day, options.memory.bytes)
+  build(filled, day, options.memory.bytes)
 }
 
 fn build(winner: Forecast, day: Workload, memory: Size) -> u8 {

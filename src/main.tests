@@ -290,9 +290,9 @@ test "a winner is built if a day fits in memory, however large its device is" wi
 // No input can cause a mismatch, so this gives `build` a forecast that's for another workload.
 test "a volume that isn't as forecast exits with 4, and isn't said to be built" with scenarios {
   other = workload.parse("1 file name 9 size 900")
-  best = Advice.of(advice.try_all(Choices {}, other, 100_000)) else panic("there are candidates")
+  best = Advice.of(advice.try_all(Choices {}, [other], 100_000)) else panic("there are candidates")
   scenarios.run(
-    () => build(best.winner.forecast, workload.parse(lab), 1 << 30),
+    () => build(best.winner.filled_with(other), workload.parse(lab), 1 << 30),
     autostart: false,
     () => {
       result = run_command("")

@@ -4,12 +4,29 @@
 import ./cost { Demand }
 import ./forecast { Resource, fits, runs_out }
 import ./geometry { Geometry, Layout }
-import ./needs
+import ./needs { Needs }
 import ./workload { Workload }
 
-// The records and the blocks may be different workloads'.
+// No workload needs more of anything, and each figure is one that some workload needs.
+pub spec fn is_peak_of(peak: Demand, workloads: [Workload]) -> Bool {
+  layout = peak.layout
+  (every day in workloads { covers(peak, needs.of_day(layout, day)) })
+    and (any day in workloads { needs.of_day(layout, day).records == peak.records })
+    and (any day in workloads { needs.of_day(layout, day).blocks() == peak.blocks })
+    and (any day in workloads {
+      needs.of_day(layout, day).is_out_of_reach == peak.is_out_of_reach
+    })
+}
+
+spec fn covers(peak: Demand, needed: Needs) -> Bool {
+  needed.records <= peak.records
+    and needed.blocks() <= peak.blocks
+    and (peak.is_out_of_reach or not needed.is_out_of_reach)
+}
+
 pub fn peak_day(layout: Layout, workloads: [Workload]) -> Demand {
   require workloads.size > 0
+  claim result.layout == layout and is_peak_of(result, workloads)
 
   var peak = cost.of_day(layout, workloads[0]).demand()
   for at in 1..workloads.size {

@@ -11,7 +11,7 @@ pub fn recommendation(forecast: Forecast) -> Text {
   usage = forecast.usage
   "Recommended: {geometry.layout.description()}\n"
     + "It holds {units.counted(usage.days, "day")}. "
-    + "On day {(usage.days + 1).with_commas()} it runs out of {shortage_text(forecast)}.\n"
+    + "On day {(usage.days + 1).with_commas()} it runs out of {shortage_text(forecast.shortages())}.\n"
     + "Records used: {share_text(usage.records, geometry.records)}\n"
     + "Blocks used: {share_text(usage.blocks, geometry.heap_blocks)}\n"
 }
@@ -63,10 +63,11 @@ pub fn trial_summary(passed: Trial, recommended: Forecast) -> Text {
     usage_row("overhead bytes", passed, usage => usage.space.overhead()),
     usage_row("free bytes", passed, usage => usage.space.free),
   ]
-  caveat = if recommended.shortages().has(passed.refused_for) {
+  shortages = recommended.shortages()
+  caveat = if shortages.has(passed.refused_for) {
     ""
   } else {
-    "\nThe full size runs out of {shortage_text(recommended)} instead, which this model doesn't show."
+    "\nThe full size runs out of {shortage_text(shortages)} instead, which this model doesn't show."
   }
 
   "{opening}\n{unicode.format_table(rows, [:left, :right, :right])}"
@@ -121,18 +122,18 @@ fn heading(label: Str) -> List<Text> {
 }
 
 fn candidate_row(label: Str, candidate: Candidate) -> List<Text> {
-  geometry = candidate.forecast.geometry
-  usage = candidate.forecast.usage
+  promise = candidate.promise
+  geometry = promise.geometry
   [
     label,
-    usage.days.with_commas(),
+    promise.days.with_commas(),
     units.size_text(geometry.layout.block_size),
     "{geometry.layout.inline_size}",
     geometry.layout.scheme.name,
     geometry.records.with_commas(),
-    percent(usage.records, geometry.records),
-    percent(usage.blocks, geometry.heap_blocks),
-    shortage_text(candidate.forecast),
+    percent(promise.records_used, geometry.records),
+    percent(promise.blocks_used, geometry.heap_blocks),
+    shortage_text(promise.shortages()),
   ]
 }
 
@@ -142,8 +143,8 @@ table resource_text(resource: Resource) -> Str {
   :reach   => "pointers"
 }
 
-fn shortage_text(forecast: Forecast) -> Text {
-  forecast.shortages().map(resource => resource_text(resource)).join(" and ")
+fn shortage_text(shortages: [Resource]) -> Text {
+  shortages.map(resource => resource_text(resource)).join(" and ")
 }
 
 fn share_text(part: Size, whole: Size) -> Text {

@@ -70,18 +70,18 @@ fn expected_share(part: Size, whole: Size) -> Text {
 
 // This is written apart from `candidate_row`, so that a slip in one isn't in both.
 fn expected_row(label: Str, candidate: Candidate) -> List<Text> {
-  volume = candidate.forecast.geometry
-  usage = candidate.forecast.usage
-  lacking = candidate.forecast.shortages().map(resource => resource.name).join(" and ")
+  volume = candidate.promise.geometry
+  promise = candidate.promise
+  lacking = promise.shortages().map(resource => resource.name).join(" and ")
   [
     label,
-    usage.days.with_commas(),
+    promise.days.with_commas(),
     if volume.layout.block_size == 512 { "512B" } else { "{volume.layout.block_size / 1024}KiB" },
     "{volume.layout.inline_size}",
     volume.layout.scheme.name,
     volume.records.with_commas(),
-    expected_share(usage.records, volume.records),
-    expected_share(usage.blocks, volume.heap_blocks),
+    expected_share(promise.records_used, volume.records),
+    expected_share(promise.blocks_used, volume.heap_blocks),
     lacking.replace("reach", "pointers"),
   ]
 }
@@ -100,7 +100,7 @@ fn tried_with(
   device_size: u32,
 ) -> List<Candidate> {
   text = "{small_files} files name 20 size 700\n1 file name 9 size {large_size % 3_000_000}"
-  advice.try_all(choices, workloads.parse(text), device_size)
+  advice.try_all(choices, [workloads.parse(text)], device_size)
 }
 
 test "each choice's row is the winner of a run that has only that choice" (
