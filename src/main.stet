@@ -1,13 +1,14 @@
 // The command line of the volume geometry advisor.
 import cli
 import io
+import system
 import ./advice { Advice, Choices }
 import ./forecast { Forecast }
 import ./geometry { BlockSize, Scheme }
 import ./record_rule { RecordRule }
 import ./report
-import ./scale
-import ./trial
+import ./scale { TooLarge }
+import ./trial { Mismatch }
 import ./units { ByteSize }
 import ./workload { Workload }
 
@@ -51,6 +52,9 @@ table Exit  | code: u8 {
   mismatch  | 4
 }
 
+// The winner, filled with one workload alone. The name is none if there's no other workload.
+data Filling { name: Str?, workload: read Workload, forecast: Forecast }
+
 fn Options.choices(self) -> Choices {
   usual = Choices {}
   Choices {
@@ -69,7 +73,11 @@ fn read_workload(file: cli.FileOrDash) -> Workload {
   workload.parse(io.reader_or_stdin(file.path()).read_all().utf8_lossy())
 }
 
-fn stop(exit: Exit, message: LogLine) -> u8 { io.report(exit.code, "advisor: {message}") }
+fn complain(exit: Exit, message: LogLine) -> u8 { io.report(exit.code, "advisor: {message}") }
+
+fn about(name: Str?, message: LogLine) -> LogLine {
+  if name is some(typed) { "{system.unquoted_line(typed)}: {message}" } else { message }
+}
 
 fn main() -> u8 {
   // What's compared is the workload that was read, on the device and with the choices asked for.
@@ -100,10 +108,10 @@ fn main() -> u8 {
   }
 
   options = cli.read<Options>("advisor") catch e { return cli.report(e) }
-  day = read_workload(options.workload) catch e { return stop(:bad_input, "{e}") }
+  day = read_workload(options.workload) catch e { return complain(:bad_input, "{e}") }
   choices = options.choices()
   tried = advice.try_all(choices, [day], options.device.bytes)
-  best = Advice.of(tried) else return stop(
+  best = Advice.of(tried) else return complain(
     :no_fit,
     "no candidate can be formatted: a record has to fit in a block, and the tables on the device",
   )
@@ -114,16 +122,43 @@ fn main() -> u8 {
   Console.print(
     if lists_all { report.ranking(tried) } else { report.best_for_each_choice(tried, choices) }
   )
-  if best.winner.days() == 0 { return stop(:no_fit, "no candidate holds a whole day") }
+  if best.winner.days() == 0 { return complain(:no_fit, "no candidate holds a whole day") }
 
   filled = best.winner.filled_with(day)
   Console.print(report.recommendation(filled))
   Console.print(report.space_table(filled.usage.space))
   if options.no_build { return Exit.done.code }
-  build(filled, day, options.memory.bytes)
+  build_each([Filling { name: none, workload: day, forecast: filled }], options.memory.bytes)
 }
 
-fn build(winner: Forecast, day: Workload, memory: Size) -> u8 {
+fn build_each(fillings: [Filling], memory: Size) -> u8 {
+  var code = Exit.done.code, gap = ""
+  for filling in fillings {
+    summary = build(filling.forecast, filling.workload, memory) catch e {
+      match e {
+        TooLarge(model) => {
+          needed = model.needed.ceil_div(1 << 20)
+          message: LogLine = "the winner wasn't built: that takes --memory {needed}MiB"
+          code = complain(:not_built, about(filling.name, message))
+          continue
+        }
+        Mismatch(reason) => {
+          message: LogLine = "this is a bug: the built volume isn't as forecast: {reason}"
+          return complain(:mismatch, about(filling.name, message))
+        }
+      }
+    }
+
+    if filling.name is some(name) { Console.print("{gap}Build of {name}:") }
+    Console.print(summary)
+    gap = "\n"
+  }
+
+  code
+}
+
+// Returns the build's summary. Its volume is gone by then, so the next can use all of the memory.
+fn build(winner: Forecast, day: Workload, memory: Size) -> Text {
   // A build is reported only after a trial of the winner's layout has passed on this workload.
   claim before report.trial_summary(shown, recommended) {
     recommended == winner
@@ -131,19 +166,11 @@ fn build(winner: Forecast, day: Workload, memory: Size) -> u8 {
       and any trial.run(_, used) returned outcome { shown == outcome and identical(used, day) }
   }
 
-  claim if result == 0 { trial.run returned _ }
+  claim if succeeds { trial.run returned _ }
 
-  model = scale.to_fit(winner, memory) catch e {
-    needed = e.needed.ceil_div(1 << 20)
-    return stop(:not_built, "the winner wasn't built: that takes --memory {needed}MiB")
-  }
+  model = scale.to_fit(winner, memory)
 
   // The comparison can be read while the build runs. Lost output is reported when the program ends.
   _ = Stdout.flush()
-  passed = trial.run(model, day) catch e {
-    return stop(:mismatch, "this is a bug: the built volume isn't as forecast: {e}")
-  }
-
-  Console.print(report.trial_summary(passed, winner))
-  Exit.done.code
+  report.trial_summary(trial.run(model, day), winner)
 }

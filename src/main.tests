@@ -287,12 +287,18 @@ test "a winner is built if a day fits in memory, however large its device is" wi
   })
 }
 
-// No input can cause a mismatch, so this gives `build` a forecast that's for another workload.
+fn forecast_of(day: Workload, device_size: Size) -> Forecast {
+  best =
+    Advice.of(advice.try_all(Choices {}, [day], device_size)) else panic("there are candidates")
+  best.winner.filled_with(day)
+}
+
+// No input can cause a mismatch, so these build a forecast that's for another workload.
 test "a volume that isn't as forecast exits with 4, and isn't said to be built" with scenarios {
-  other = workload.parse("1 file name 9 size 900")
-  best = Advice.of(advice.try_all(Choices {}, [other], 100_000)) else panic("there are candidates")
+  wrong = forecast_of(workload.parse("1 file name 9 size 900"), 100_000)
+  day = workload.parse(lab)
   scenarios.run(
-    () => build(best.winner.filled_with(other), workload.parse(lab), 1 << 30),
+    () => build_each([Filling { name: none, workload: day, forecast: wrong }], 1 << 30),
     autostart: false,
     () => {
       result = run_command("")
@@ -300,6 +306,28 @@ test "a volume that isn't as forecast exits with 4, and isn't said to be built" 
       expect result.stderr.starts_with(
         "advisor: this is a bug: the built volume isn't as forecast: "
       )
+    },
+  )
+}
+
+test "a mismatch names its workload and exits with 4, even after a 3" with scenarios {
+  one = workload.parse("1 file name 9 size 900")
+  many = workload.parse("1_000_000 files name 9 size 0")
+  day = workload.parse(lab)
+  too_large = Filling { name: "many", workload: many, forecast: forecast_of(many, 1 << 30) }
+  sound = Filling { name: "one", workload: one, forecast: forecast_of(one, 100_000) }
+  wrong = Filling { name: "lab", workload: day, forecast: sound.forecast }
+  scenarios.run(
+    () => build_each([too_large, sound, wrong, too_large], 1 << 20),
+    autostart: false,
+    () => {
+      result = run_command("")
+      expect result.exit_code == 4
+      expect result.stdout.starts_with("Build of one:\n") and result.stdout.count("Build of") == 1
+
+      [first, second] = result.stderr.lines() else panic("a mismatch ends the run")
+      expect first.starts_with("advisor: many: the winner wasn't built: that takes --memory ")
+      expect second.starts_with("advisor: lab: this is a bug: the built volume isn't as forecast: ")
     },
   )
 }
