@@ -88,6 +88,11 @@ pub fn Advice.of(candidates: [Candidate]) -> Advice? {
   Advice { candidates, winner: try candidates.min_by(candidate => candidate.rank()) }
 }
 
+// Returns the days that these choices would recommend if there were no other workload.
+pub fn best_days_alone(choices: Choices, workload: Workload, device_size: Size) -> Size? {
+  Advice.of(try_all(choices, [workload], device_size))?.winner.days()
+}
+
 // Returns a candidate for each combination that the device can be formatted with.
 pub fn try_all(choices: Choices, workloads: [Workload], device_size: Size) -> List<Candidate> {
   require workloads.size > 0

@@ -5,6 +5,7 @@ import system
 import ./advice { Advice, Choices }
 import ./forecast { Forecast }
 import ./geometry { BlockSize, Scheme }
+import ./promise { Promise }
 import ./record_rule { RecordRule }
 import ./report
 import ./scale { TooLarge }
@@ -18,12 +19,14 @@ const few_candidates = 12
 type BlockOption = ByteSize
   where BlockSize.of(it.bytes) is not none, "must be a power of two from 512 to 1MiB"
 
+type WorkloadFiles = List<cli.FileOrDash> where it.size > 0
+
 // Finds the volume geometry that holds the most days of a workload, and checks it by building it.
 // WORKLOAD is a file, or - for standard input, that describes one day in lines such as
 // `24 folders name 7` and, indented under it, `5000 files name 28 size 180`. Where an option can be
 // repeated, repeat it to compare several values, or leave it out to compare the usual ones.
 data Options {
-  workload: cli.FileOrDash,
+  workloads: WorkloadFiles,
   device: ByteSize,  // the size of the device, such as 4TB or 512GiB
   block_size: List<BlockOption>,  // a block size to try, such as 4KiB
   inline: List<ByteSize>,  // how many bytes of a small file a record can hold
@@ -32,10 +35,10 @@ data Options {
   all: Bool,  // list every candidate
   memory: ByteSize = ByteSize { bytes: 1 << 30 },  // about how much memory the build may use
   no_build: Bool,  // only compare
-}
+} where workloads.count(file => file.file() is none) <= 1, "- can be given only once"
 
 Options is cli.Cli {
-  workload as "WORKLOAD",
+  workloads as "WORKLOAD",
   device as "--device SIZE",
   block_size as "--block-size SIZE",
   inline as "--inline SIZE",
@@ -52,7 +55,9 @@ table Exit  | code: u8 {
   mismatch  | 4
 }
 
-// The winner, filled with one workload alone. The name is none if there's no other workload.
+type BadWorkload { message: LogLine }
+
+// The winner, filled with one workload alone.
 data Filling { name: Str?, workload: read Workload, forecast: Forecast }
 
 fn Options.choices(self) -> Choices {
@@ -69,6 +74,36 @@ fn given_or<T: Key + Copy>(given: [T], usual: [T]) -> List<T> {
   Set.of(if given.is_empty() { usual } else { given }).keys()
 }
 
+// A lone workload needs no name to tell it from the others.
+fn name_at(files: [cli.FileOrDash], at: Size) -> Str? {
+  if files.size > 1 { files[at].text() } else { none }
+}
+
+// A name that's repeated is read only once, since it may be a pipe.
+fn read_workloads(files: [cli.FileOrDash]) -> List<Workload> {
+  var workloads = List<Workload>(), first_at = Map<Text, Size>()
+  for at, file in files {
+    first = first_at.get_or_insert(file.text(), at)
+    if first < at {
+      workloads.push(workloads[first])
+      continue
+    }
+
+    day = read_workload(file) catch e {
+      fail BadWorkload {
+        message: match e {
+          io.Error(unreadable) => "{unreadable}"  // This has the file's name already.
+          workload.Invalid(invalid) => about(name_at(files, at), "{invalid}")
+        },
+      }
+    }
+
+    workloads.push(day)
+  }
+
+  workloads
+}
+
 fn read_workload(file: cli.FileOrDash) -> Workload {
   workload.parse(io.reader_or_stdin(file.path()).read_all().utf8_lossy())
 }
@@ -80,55 +115,83 @@ fn about(name: Str?, message: LogLine) -> LogLine {
 }
 
 fn main() -> u8 {
-  // What's compared is the workload that was read, on the device and with the choices asked for.
+  // What's compared is the workloads that were read, on the device and with the choices asked for.
   claim before advice.try_all(compared, described, device_size) {
     any cli.read<Options>(_, _, _, _, _) returned given {
       compared == given.choices() and device_size == given.device.bytes
-    }
-      and any read_workload(_) returned parsed {
-        described.size == 1 and identical(parsed, described[0])
-      }
-  }
+    } and any read_workloads(_) returned parsed { identical(parsed, described) }
+  } except [recommend]
 
   // What's recommended was tried, holds a day, and holds as many as any other that was tried.
-  claim before report.recommendation(shown) {
-    shown.usage.days > 0 and any advice.try_all(_, _, _) returned all {
-      (any one in all { one.promise.geometry == shown.geometry })
-        and every other in all { other.days() <= shown.usage.days }
+  claim before recommend(winner, _, offered) {
+    winner.days > 0 and any advice.try_all(compared, _, _) returned all {
+      compared == offered
+        and (any one in all { one.promise == winner })
+        and every other in all { other.promise.days <= winner.days }
     }
   }
 
-  // The table of bytes is the recommended candidate's, and so is the build.
-  claim before report.space_table(space) {
-    any report.recommendation(shown) returned _ { space == shown.usage.space }
+  // Each workload has a forecast of its own on the recommended volume, and those are what's built.
+  claim before recommend(winner, shown, _) {
+    any read_workloads(_) returned parsed {
+      shown.size == parsed.size and every at, filling in shown {
+        identical(filling.workload, parsed[at])
+          and filling.forecast.geometry == winner.geometry
+          and filling.forecast.day.is_of(parsed[at])
+      }
+    }
   }
 
-  claim before build(built, described, _) {
-    (any report.recommendation(shown) returned _ { built == shown }) and built.day.is_of(described)
+  claim before build_each(built, _) {
+    any recommend(_, shown, _) returned _ { identical(built, shown) }
   }
 
   options = cli.read<Options>("advisor") catch e { return cli.report(e) }
-  day = read_workload(options.workload) catch e { return complain(:bad_input, "{e}") }
+  workloads = read_workloads(options.workloads) catch e { return complain(:bad_input, e.message) }
   choices = options.choices()
-  tried = advice.try_all(choices, [day], options.device.bytes)
+  tried = advice.try_all(choices, workloads, options.device.bytes)
   best = Advice.of(tried) else return complain(
     :no_fit,
     "no candidate can be formatted: a record has to fit in a block, and the tables on the device",
   )
 
+  for at, day in workloads {
+    Console.print(report.each_day(name_at(options.workloads, at), day))
+  }
+
   lists_all = options.all or tried.size <= few_candidates
-  Console.print("Each day: {day.summary()}")
   Console.print("Candidates tried: {tried.size}\n")
   Console.print(
     if lists_all { report.ranking(tried) } else { report.best_for_each_choice(tried, choices) }
   )
   if best.winner.days() == 0 { return complain(:no_fit, "no candidate holds a whole day") }
 
-  filled = best.winner.filled_with(day)
-  Console.print(report.recommendation(filled))
-  Console.print(report.space_table(filled.usage.space))
+  fillings = List.filled_by(workloads.size, at => Filling {
+    name: name_at(options.workloads, at),
+    workload: workloads[at],
+    forecast: best.winner.filled_with(workloads[at]),
+  })
+
+  recommend(best.winner.promise, fillings, choices)
   if options.no_build { return Exit.done.code }
-  build_each([Filling { name: none, workload: day, forecast: filled }], options.memory.bytes)
+  build_each(fillings, options.memory.bytes)
+}
+
+fn recommend(winner: Promise, fillings: [Filling], choices: Choices) {
+  Console.print(report.recommendation(winner))
+  if fillings.size > 1 { Console.print(report.any_mix(winner)) }
+
+  for filling in fillings {
+    if filling.name is some(name) {
+      alone = advice.best_days_alone(choices, filling.workload, winner.geometry.device_size)
+        else panic("what can be formatted doesn't depend on the workload")
+      Console.print(report.filled_with(name, filling.forecast, alone))
+    } else {
+      Console.print(report.days_and_use(filling.forecast))
+    }
+
+    Console.print(report.space_table(filling.forecast.usage.space))
+  }
 }
 
 fn build_each(fillings: [Filling], memory: Size) -> u8 {

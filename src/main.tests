@@ -4,7 +4,16 @@ import server/scenarios { CommandResult, run_command, start_command }
 const lab = "4 folders name 7\n  50 files name 28 size 180\n  1 file name 12 size 20kB\n"
 
 fn with_tool(scene: fn()) {
-  scenarios.run(main, autostart: false, files: [("lab", lab)], scene)
+  files: List<(Str, [u8])> = [
+    ("lab", lab),
+    ("small.txt", "200 files name 12 size 90\n"),
+    ("large.txt", "3 files name 12 size 20000\n"),
+    ("many.txt", "50000 files name 12 size 90\n"),
+    ("few.txt", "500 files name 12 size 20000\n"),
+    ("typo.txt", "3 files name 12 size 20000\n1 file name 256 size 1\n"),
+    ("día libre", ""),
+  ]
+  scenarios.run(main, autostart: false, files: files, scene)
 }
 
 test "the workload comes from a file or from standard input" with scenarios {
@@ -348,5 +357,68 @@ test "a reader that goes away ends the tool with 141" with scenarios {
     process = start_command("lab --device 4MB")
     process.close_output()
     expect process.wait_for_exit(1m) == 141
+  })
+}
+
+test "the first workload that can't be read is named, and nothing is printed" with scenarios {
+  with_tool(() => {
+    (names, message) = each(
+      ("small.txt typo.txt missing.txt", "typo.txt: line 2: a name is from 1 to 255 bytes long"),
+      ("small.txt missing.txt typo.txt", "\"missing.txt\": no such file or folder"),
+      ("small.txt small.txt - typo.txt", "-: the workload has no files or folders"),
+      ("'día libre' small.txt", "día libre: the workload has no files or folders"),
+    )
+    expect run_command("{names} --device 2MB")
+      == CommandResult { exit_code: 2, stderr: "advisor: {message}\n" }
+  })
+}
+
+test "there has to be a workload, and standard input can be only one" with scenarios {
+  with_tool(() => {
+    names = each("- -", "- small.txt -")
+    expect run_command("{names} --device 2MB", input: "200 files name 12 size 90\n")
+      == CommandResult { exit_code: 2, stderr: "advisor: - can be given only once (see --help)\n" }
+
+    expect run_command("--device 2MB") == CommandResult {
+      exit_code: 2,
+      stderr: "advisor: too few arguments for WORKLOAD...: expected at least 1 (see --help)\n",
+    }
+  })
+}
+
+test "each workload is built as it would be alone, and one that's too large leaves no gap"
+    with scenarios {
+  with_tool(() => {
+    options = "--device 1GB --block-size 4KiB --inline 96 --pointers extents --records 200000 --memory 500kB"
+    var names: List<Str> = ["./few.txt", "large.txt", "./few.txt"]
+    builds = names.map(name => {
+      (_, some(summary)) =
+        run_command("{name} {options}").stdout.cut_text("Built ") else panic("it was built")
+      "Build of {name}:\nBuilt {summary}"
+    })
+
+    names.insert(each(0, 1, 3), "many.txt")
+    command = "{names.join(" ")} {options}"
+    expect run_command(command) == CommandResult {
+      exit_code: 3,
+      stdout: run_command("{command} --no-build").stdout + builds.join("\n"),
+      stderr: run_command("many.txt {options}").stderr.replace("advisor: ", "advisor: many.txt: "),
+    }
+  })
+}
+
+test "the best for a workload alone is what the same options recommend for it" with scenarios {
+  with_tool(() => {
+    options =
+      "--device 9MB --no-build {each("--all", "--records 1/16KiB", "--block-size 4KiB --inline 0")}"
+    names = ["small.txt", "lab", "large.txt"]
+    expected = names.map(name => {
+      (_, some(rest)) =
+        run_command("{name} {options}").stdout.cut_text("It holds ") else panic("it holds a day")
+      "The best for this workload alone holds {rest.cut('.').0}."
+    })
+
+    lines = run_command("{names.join(" ")} {options}").stdout.lines()
+    expect lines.filter(line => line.starts_with("The best")).join("\n") == expected.join("\n")
   })
 }

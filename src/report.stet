@@ -2,15 +2,35 @@
 import unicode { Align }
 import ./advice { Advice, Candidate, Choices }
 import ./forecast { Forecast, Resource }
+import ./promise { Promise }
 import ./space { Space, Usage }
 import ./trial { Trial }
 import ./units
+import ./workload { Workload }
 
-pub fn recommendation(forecast: Forecast) -> Text {
+pub fn each_day(name: Str?, day: Workload) -> Text {
+  opening = if name is some(typed) { "Each day of {typed}" } else { "Each day" }
+  "{opening}: {day.summary()}"
+}
+
+pub fn recommendation(winner: Promise) -> Text {
+  "Recommended: {winner.geometry.layout.description()}"
+}
+
+pub fn any_mix(winner: Promise) -> Text {
+  "With {winner.geometry.records.with_commas()} records, "
+    + "it holds at least {units.counted(winner.days, "day")} of any mix.\n"
+}
+
+pub fn filled_with(name: Str, forecast: Forecast, best_days_alone: Size) -> Text {
+  "Filled with {name}:\n{days_and_use(forecast)}"
+    + "The best for this workload alone holds {units.counted(best_days_alone, "day")}.\n"
+}
+
+pub fn days_and_use(forecast: Forecast) -> Text {
   geometry = forecast.geometry
   usage = forecast.usage
-  "Recommended: {geometry.layout.description()}\n"
-    + "It holds {units.counted(usage.days, "day")}. "
+  "It holds {units.counted(usage.days, "day")}. "
     + "On day {(usage.days + 1).with_commas()} it runs out of {shortage_text(forecast.shortages())}.\n"
     + "Records used: {share_text(usage.records, geometry.records)}\n"
     + "Blocks used: {share_text(usage.blocks, geometry.heap_blocks)}\n"
