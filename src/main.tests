@@ -6,6 +6,8 @@ const lab = "4 folders name 7\n  50 files name 28 size 180\n  1 file name 12 siz
 fn with_tool(scene: fn()) {
   files: List<(Str, [u8])> = [
     ("lab", lab),
+    ("lab.txt", example_lab),
+    ("fast.txt", example_fast),
     ("small.txt", "200 files name 12 size 90\n"),
     ("large.txt", "3 files name 12 size 20000\n"),
     ("many.txt", "50000 files name 12 size 90\n"),
@@ -176,6 +178,7 @@ test "the usual choices and memory are those that README.md gives" with scenario
 }
 
 const example_lab: [u8] = embed "../examples/lab.txt"
+const example_fast: [u8] = embed "../examples/fast.txt"
 
 test "the examples in README.md" with scenarios {
   with_tool(() => {
@@ -420,5 +423,498 @@ test "the best for a workload alone is what the same options recommend for it" w
 
     lines = run_command("{names.join(" ")} {options}").stdout.lines()
     expect lines.filter(line => line.starts_with("The best")).join("\n") == expected.join("\n")
+  })
+}
+
+test "one format for the lab and for twice its readings, as in README.md" with scenarios {
+  with_tool(() => {
+    result = run_command("lab.txt fast.txt --device 4000000000000 --no-build")
+    expect result.exit_code == 0
+    expect result.stderr == ""
+    expect result.stdout == """
+      Each day of lab.txt: 404,200 files, 1,001 folders, 3,024,928,000 bytes
+      Each day of fast.txt: 749,800 files, 1,001 folders, 3,087,136,000 bytes
+      Candidates tried: 681
+
+      Best with         days  block  inline  pointers      records   used  blocks used  runs out of
+      512B blocks      1,252   512B     224  extents   940,133,462  99.9%        99.9%  records and blocks
+      1KiB blocks      1,241   1KiB     224  extents   931,923,485  99.9%        99.9%  records and blocks
+      2KiB blocks      1,241   2KiB     224  extents   931,956,382  99.9%        99.9%  records and blocks
+      4KiB blocks      1,196   4KiB     224  extents   897,990,912  99.9%        99.9%  records and blocks
+      8KiB blocks      1,115   8KiB     224  extents   837,829,445  99.9%        99.9%  records and blocks
+      16KiB blocks       984  16KiB     224  extents   738,819,454  99.9%        99.9%  records and blocks
+      32KiB blocks       895  32KiB    2016  extents   672,474,535  99.9%        99.9%  records and blocks
+      64KiB blocks       889  64KiB    2016  extents   667,772,069  99.9%        99.9%  records and blocks
+      0 inline         1,175   512B       0  extents   882,196,143  99.9%        99.9%  records and blocks
+      32 inline        1,175   512B      32  extents   882,196,143  99.9%        99.9%  records and blocks
+      96 inline        1,158   512B      96  extents   869,914,185  99.9%        99.9%  records and blocks
+      224 inline       1,252   512B     224  extents   940,133,462  99.9%        99.9%  records and blocks
+      480 inline       1,181   512B     480  extents   886,770,435  99.9%        99.9%  records and blocks
+      992 inline       1,053   1KiB     992  extents   790,681,624  99.9%        99.9%  records and blocks
+      2016 inline        898   2KiB    2016  extents   674,887,276  99.9%        99.9%  records and blocks
+      4064 inline        667   4KiB    4064  extents   501,250,947  99.9%        99.9%  records and blocks
+      extents          1,252   512B     224  extents   940,133,462  99.9%        99.9%  records and blocks
+      indirect         1,238   2KiB     224  indirect  929,687,377  99.9%        99.9%  records and blocks
+      chain            1,238   2KiB     224  chain     930,136,044  99.9%        99.9%  records and blocks
+      fitted records   1,252   512B     224  extents   940,133,462  99.9%        99.9%  records and blocks
+      1/4KiB records   1,249   512B     224  extents   976,562,500  96.0%        99.9%  blocks
+      1/16KiB records    325   512B       0  extents   244,140,625  99.9%        27.3%  records
+      1/64KiB records     81   512B       0  extents    61,035,156  99.6%         6.8%  records
+
+      Recommended: 512B blocks, 256-byte records with 224 bytes inline, extents
+      With 940,133,462 records, it holds at least 1,252 days of any mix.
+
+      Filled with lab.txt:
+      It holds 1,258 days. On day 1,259 it runs out of blocks.
+      Records used: 509,742,859 of 940,133,462 (54.2%)
+      Blocks used: 7,339,426,167 of 7,340,296,394 (99.9%)
+      The best for this workload alone holds 1,293 days.
+
+                                                bytes   share
+      Data                          3,805,359,424,000   95.1%
+        in blocks                   3,727,101,760,000   93.1%
+        inline                         78,257,664,000    1.9%
+      Overhead                        194,195,019,776    4.8%
+        superblock                                512    0.0%
+        block bitmap                      976,562,688    0.0%
+        record bitmap                     117,516,800    0.0%
+        chain table                                 0    0.0%
+        records in use                 52,236,507,904    1.3%
+        unused records                110,179,994,368    2.7%
+        padding between records                     0    0.0%
+        folder entries                 18,523,067,502    0.4%
+        slack in folders' blocks        1,290,638,738    0.0%
+        pointer blocks                    618,333,184    0.0%
+        slack in files' blocks         10,252,398,080    0.2%
+        past the last usable block                  0    0.0%
+      Free                                445,556,224    0.0%
+      Device                        4,000,000,000,000  100.0%
+
+      Filled with fast.txt:
+      It holds 1,252 days. On day 1,253 it runs out of records and blocks.
+      Records used: 940,002,853 of 940,133,462 (99.9%)
+      Blocks used: 7,339,276,635 of 7,340,296,394 (99.9%)
+      The best for this workload alone holds 1,252 days.
+
+                                                bytes   share
+      Data                          3,865,094,272,000   96.6%
+        in blocks                   3,709,325,440,000   92.7%
+        inline                        155,768,832,000    3.8%
+      Overhead                        134,383,611,392    3.3%
+        superblock                                512    0.0%
+        block bitmap                      976,562,688    0.0%
+        record bitmap                     117,516,800    0.0%
+        chain table                                 0    0.0%
+        records in use                 84,871,898,368    2.1%
+        unused records                     33,435,904    0.0%
+        padding between records                     0    0.0%
+        folder entries                 34,444,296,588    0.8%
+        slack in folders' blocks        2,505,633,908    0.0%
+        pointer blocks                  1,230,767,104    0.0%
+        slack in files' blocks         10,203,499,520    0.2%
+        past the last usable block                  0    0.0%
+      Free                                522,116,608    0.0%
+      Device                        4,000,000,000,000  100.0%
+
+
+      """
+  })
+}
+
+test "the winner is built once for each workload" with scenarios {
+  with_tool(() => {
+    result = run_command(
+      "small.txt large.txt --device 2000000 --block-size 1024 --inline 0 --inline 96 "
+        + "--pointers extents --records fitted --records 1/4096"
+    )
+    expect result.exit_code == 0
+    expect result.stderr == ""
+    expect result.stdout == """
+      Each day of small.txt: 200 files, 1 folder, 18,000 bytes
+      Each day of large.txt: 3 files, 1 folder, 60,000 bytes
+      Candidates tried: 4
+
+      Rank  days  block  inline  pointers  records   used  blocks used  runs out of
+      1       22   1KiB      96  extents     4,600  96.1%        96.0%  records and blocks
+      2        8   1KiB       0  extents     1,792  89.7%        89.7%  records and blocks
+      3        2   1KiB       0  extents       488  82.5%        21.5%  records
+      4        2   1KiB      96  extents       488  82.5%         6.3%  records
+
+      Recommended: 1KiB blocks, 128-byte records with 96 bytes inline, extents
+      With 4,600 records, it holds at least 22 days of any mix.
+
+      Filled with small.txt:
+      It holds 22 days. On day 23 it runs out of records.
+      Records used: 4,423 of 4,600 (96.1%)
+      Blocks used: 111 of 1,375 (8.0%)
+      The best for this workload alone holds 64 days.
+
+                                        bytes   share
+      Data                            396,000   19.8%
+        in blocks                           0    0.0%
+        inline                        396,000   19.8%
+      Overhead                        309,664   15.4%
+        superblock                      1,024    0.0%
+        block bitmap                    1,024    0.0%
+        record bitmap                   1,024    0.0%
+        chain table                         0    0.0%
+        records in use                170,144    8.5%
+        unused records                 22,656    1.1%
+        padding between records             0    0.0%
+        folder entries                 92,818    4.6%
+        slack in folders' blocks       20,846    1.0%
+        pointer blocks                      0    0.0%
+        slack in files' blocks              0    0.0%
+        past the last usable block        128    0.0%
+      Free                          1,294,336   64.7%
+      Device                        2,000,000  100.0%
+
+      Filled with large.txt:
+      It holds 22 days. On day 23 it runs out of blocks.
+      Records used: 89 of 4,600 (1.9%)
+      Blocks used: 1,321 of 1,375 (96.0%)
+      The best for this workload alone holds 32 days.
+
+                                        bytes   share
+      Data                          1,320,000   66.0%
+        in blocks                   1,320,000   66.0%
+        inline                              0    0.0%
+      Overhead                        624,704   31.2%
+        superblock                      1,024    0.0%
+        block bitmap                    1,024    0.0%
+        record bitmap                   1,024    0.0%
+        chain table                         0    0.0%
+        records in use                 10,006    0.5%
+        unused records                577,408   28.8%
+        padding between records             0    0.0%
+        folder entries                  1,804    0.0%
+        slack in folders' blocks          606    0.0%
+        pointer blocks                      0    0.0%
+        slack in files' blocks         31,680    1.5%
+        past the last usable block        128    0.0%
+      Free                             55,296    2.7%
+      Device                        2,000,000  100.0%
+
+      Build of small.txt:
+      Built at full size.
+                      predicted   measured
+      days                   22         22
+      records             4,423      4,423
+      blocks                111        111
+      data bytes        396,000    396,000
+      overhead bytes    309,664    309,664
+      free bytes      1,294,336  1,294,336
+      Every kind of overhead matches too, and one more day ran out of records.
+
+      Build of large.txt:
+      Built at full size.
+                      predicted   measured
+      days                   22         22
+      records                89         89
+      blocks              1,321      1,321
+      data bytes      1,320,000  1,320,000
+      overhead bytes    624,704    624,704
+      free bytes         55,296     55,296
+      Every kind of overhead matches too, and one more day ran out of blocks.
+
+      """
+  })
+}
+
+test "a repeated name is reported each time, and any workload's shortage is named" with scenarios {
+  with_tool(() => {
+    result = run_command(
+      "small.txt - small.txt --device 3000000000 --block-size 512 --inline 0 "
+        + "--pointers indirect --pointers extents --records 150 --records 1000 --no-build",
+      input: "1 files name 8 size 2000000000\n",
+    )
+    expect result.exit_code == 0
+    expect result.stderr == ""
+    expect result.stdout == """
+      Each day of small.txt: 200 files, 1 folder, 18,000 bytes
+      Each day of -: 1 file, 1 folder, 2,000,000,000 bytes
+      Each day of small.txt: 200 files, 1 folder, 18,000 bytes
+      Candidates tried: 4
+
+      Rank  days  block  inline  pointers  records   used  blocks used  runs out of
+      1        1   512B       0  extents     1,000  20.2%        66.6%  blocks
+      2        0   512B       0  indirect    1,000   0.1%         0.0%  pointers
+      3        0   512B       0  indirect      150   0.6%         0.0%  records and pointers
+      4        0   512B       0  extents       150   0.6%         0.0%  records
+
+      Recommended: 512B blocks, 64-byte records with 0 bytes inline, extents
+      With 1,000 records, it holds at least 1 day of any mix.
+
+      Filled with small.txt:
+      It holds 4 days. On day 5 it runs out of records.
+      Records used: 805 of 1,000 (80.5%)
+      Blocks used: 841 of 5,857,817 (0.0%)
+      The best for this workload alone holds 4 days.
+
+                                            bytes   share
+      Data                                 72,000    0.0%
+        in blocks                          72,000    0.0%
+        inline                                  0    0.0%
+      Overhead                          1,156,288    0.0%
+        superblock                            512    0.0%
+        block bitmap                      732,672    0.0%
+        record bitmap                         512    0.0%
+        chain table                             0    0.0%
+        records in use                     51,520    0.0%
+        unused records                     12,480    0.0%
+        padding between records                 0    0.0%
+        folder entries                     16,876    0.0%
+        slack in folders' blocks            2,068    0.0%
+        pointer blocks                      2,048    0.0%
+        slack in files' blocks            337,600    0.0%
+        past the last usable block              0    0.0%
+      Free                          2,998,771,712   99.9%
+      Device                        3,000,000,000  100.0%
+
+      Filled with -:
+      It holds 1 day. On day 2 it runs out of blocks.
+      Records used: 3 of 1,000 (0.3%)
+      Blocks used: 3,906,256 of 5,857,817 (66.6%)
+      The best for this workload alone holds 1 day.
+
+                                            bytes   share
+      Data                          2,000,000,000   66.6%
+        in blocks                   2,000,000,000   66.6%
+        inline                                  0    0.0%
+      Overhead                            800,768    0.0%
+        superblock                            512    0.0%
+        block bitmap                      732,672    0.0%
+        record bitmap                         512    0.0%
+        chain table                             0    0.0%
+        records in use                        192    0.0%
+        unused records                     63,808    0.0%
+        padding between records                 0    0.0%
+        folder entries                         36    0.0%
+        slack in folders' blocks              988    0.0%
+        pointer blocks                      2,048    0.0%
+        slack in files' blocks                  0    0.0%
+        past the last usable block              0    0.0%
+      Free                            999,199,232   33.3%
+      Device                        3,000,000,000  100.0%
+
+      Filled with small.txt:
+      It holds 4 days. On day 5 it runs out of records.
+      Records used: 805 of 1,000 (80.5%)
+      Blocks used: 841 of 5,857,817 (0.0%)
+      The best for this workload alone holds 4 days.
+
+                                            bytes   share
+      Data                                 72,000    0.0%
+        in blocks                          72,000    0.0%
+        inline                                  0    0.0%
+      Overhead                          1,156,288    0.0%
+        superblock                            512    0.0%
+        block bitmap                      732,672    0.0%
+        record bitmap                         512    0.0%
+        chain table                             0    0.0%
+        records in use                     51,520    0.0%
+        unused records                     12,480    0.0%
+        padding between records                 0    0.0%
+        folder entries                     16,876    0.0%
+        slack in folders' blocks            2,068    0.0%
+        pointer blocks                      2,048    0.0%
+        slack in files' blocks            337,600    0.0%
+        past the last usable block              0    0.0%
+      Free                          2,998,771,712   99.9%
+      Device                        3,000,000,000  100.0%
+
+
+      """
+  })
+}
+
+test "a tie goes by the most that any workload uses" with scenarios {
+  with_tool(() => {
+    result = run_command(
+      "small.txt large.txt --device 300000 --block-size 1024 --inline 96 "
+        + "--pointers extents --records 604 --records 800 --records 660 --records fitted --no-build"
+    )
+    expect result.exit_code == 0
+    expect result.stderr == ""
+    expect result.stdout == """
+      Each day of small.txt: 200 files, 1 folder, 18,000 bytes
+      Each day of large.txt: 3 files, 1 folder, 60,000 bytes
+      Candidates tried: 4
+
+      Rank  days  block  inline  pointers  records    used  blocks used  runs out of
+      1        3   1KiB      96  extents       681   88.6%        88.6%  records and blocks
+      2        3   1KiB      96  extents       660   91.5%        87.3%  records and blocks
+      3        3   1KiB      96  extents       800   75.5%        95.2%  records and blocks
+      4        3   1KiB      96  extents       604  100.0%        84.5%  records and blocks
+
+      Recommended: 1KiB blocks, 128-byte records with 96 bytes inline, extents
+      With 681 records, it holds at least 3 days of any mix.
+
+      Filled with small.txt:
+      It holds 3 days. On day 4 it runs out of records.
+      Records used: 604 of 681 (88.6%)
+      Blocks used: 15 of 203 (7.3%)
+      The best for this workload alone holds 9 days.
+
+                                      bytes   share
+      Data                           54,000   18.0%
+        in blocks                         0    0.0%
+        inline                       54,000   18.0%
+      Overhead                       53,488   17.8%
+        superblock                    1,024    0.3%
+        block bitmap                  1,024    0.3%
+        record bitmap                 1,024    0.3%
+        chain table                       0    0.0%
+        records in use               23,255    7.7%
+        unused records                9,856    3.2%
+        padding between records         896    0.2%
+        folder entries               12,657    4.2%
+        slack in folders' blocks      2,760    0.9%
+        pointer blocks                    0    0.0%
+        slack in files' blocks            0    0.0%
+        past the last usable block      992    0.3%
+      Free                          192,512   64.1%
+      Device                        300,000  100.0%
+
+      Filled with large.txt:
+      It holds 3 days. On day 4 it runs out of blocks.
+      Records used: 13 of 681 (1.9%)
+      Blocks used: 180 of 203 (88.6%)
+      The best for this workload alone holds 4 days.
+
+                                      bytes   share
+      Data                          180,000   60.0%
+        in blocks                   180,000   60.0%
+        inline                            0    0.0%
+      Overhead                       96,448   32.1%
+        superblock                    1,024    0.3%
+        block bitmap                  1,024    0.3%
+        record bitmap                 1,024    0.3%
+        chain table                       0    0.0%
+        records in use                1,418    0.4%
+        unused records               85,504   28.5%
+        padding between records         896    0.2%
+        folder entries                  246    0.0%
+        slack in folders' blocks          0    0.0%
+        pointer blocks                    0    0.0%
+        slack in files' blocks        4,320    1.4%
+        past the last usable block      992    0.3%
+      Free                           23,552    7.8%
+      Device                        300,000  100.0%
+
+
+      """
+  })
+}
+
+test "a workload that's too large to build doesn't stop the next" with scenarios {
+  with_tool(() => {
+    result = run_command(
+      "many.txt few.txt --device 1000000000 --block-size 4096 --inline 96 "
+        + "--pointers extents --records 200000 --memory 2MB"
+    )
+    expect result.exit_code == 3
+    expect result.stderr
+      == "advisor: many.txt: the winner wasn't built: that takes --memory 10MiB\n"
+    expect result.stdout == """
+      Each day of many.txt: 50,000 files, 1 folder, 4,500,000 bytes
+      Each day of few.txt: 500 files, 1 folder, 10,000,000 bytes
+      Candidates tried: 1
+
+      Rank  days  block  inline  pointers  records   used  blocks used  runs out of
+      1        3   4KiB      96  extents   200,000  75.0%         3.1%  records
+
+      Recommended: 4KiB blocks, 128-byte records with 96 bytes inline, extents
+      With 200,000 records, it holds at least 3 days of any mix.
+
+      Filled with many.txt:
+      It holds 3 days. On day 4 it runs out of records.
+      Records used: 150,004 of 200,000 (75.0%)
+      Blocks used: 774 of 237,874 (0.3%)
+      The best for this workload alone holds 3 days.
+
+                                            bytes   share
+      Data                             13,500,000    1.3%
+        in blocks                               0    0.0%
+        inline                         13,500,000    1.3%
+      Overhead                         15,338,400    1.5%
+        superblock                          4,096    0.0%
+        block bitmap                       32,768    0.0%
+        record bitmap                      28,672    0.0%
+        chain table                             0    0.0%
+        records in use                  5,700,455    0.5%
+        unused records                  6,399,488    0.6%
+        padding between records                 0    0.0%
+        folder entries                  3,150,057    0.3%
+        slack in folders' blocks            8,016    0.0%
+        pointer blocks                     12,288    0.0%
+        slack in files' blocks                  0    0.0%
+        past the last usable block          2,560    0.0%
+      Free                            971,161,600   97.1%
+      Device                        1,000,000,000  100.0%
+
+      Filled with few.txt:
+      It holds 95 days. On day 96 it runs out of blocks.
+      Records used: 47,596 of 200,000 (23.7%)
+      Blocks used: 237,786 of 237,874 (99.9%)
+      The best for this workload alone holds 95 days.
+
+                                            bytes   share
+      Data                            950,000,000   95.0%
+        in blocks                     950,000,000   95.0%
+        inline                                  0    0.0%
+      Overhead                         49,639,552    4.9%
+        superblock                          4,096    0.0%
+        block bitmap                       32,768    0.0%
+        record bitmap                      28,672    0.0%
+        chain table                             0    0.0%
+        records in use                  6,092,288    0.6%
+        unused records                 19,507,712    1.9%
+        padding between records                 0    0.0%
+        folder entries                    999,305    0.0%
+        slack in folders' blocks          172,151    0.0%
+        pointer blocks                          0    0.0%
+        slack in files' blocks         22,800,000    2.2%
+        past the last usable block          2,560    0.0%
+      Free                                360,448    0.0%
+      Device                        1,000,000,000  100.0%
+
+      Build of few.txt:
+      Built as a scale model, of 249,999,360 bytes and 50,000 records.
+      The full size would take more --memory.
+                        predicted     measured
+      days                     23           23
+      records              11,524       11,524
+      blocks               57,570       57,570
+      data bytes      230,000,000  230,000,000
+      overhead bytes   12,229,248   12,229,248
+      free bytes        7,770,112    7,770,112
+      Every kind of overhead matches too, and one more day ran out of blocks.
+
+      """
+  })
+}
+
+test "candidates that hold no day of every workload are listed, and it exits with 1"
+    with scenarios {
+  with_tool(() => {
+    result = run_command(
+      "small.txt large.txt --device 80000 --block-size 1024 --inline 96 "
+        + "--pointers extents --records fitted --records 5 --records 202"
+    )
+    expect result.exit_code == 1
+    expect result.stderr == "advisor: no candidate holds a whole day\n"
+    expect result.stdout == """
+      Each day of small.txt: 200 files, 1 folder, 18,000 bytes
+      Each day of large.txt: 3 files, 1 folder, 60,000 bytes
+      Candidates tried: 3
+
+      Rank  days  block  inline  pointers  records   used  blocks used  runs out of
+      1        0   1KiB      96  extents       202   0.4%         0.0%  blocks
+      2        0   1KiB      96  extents       176   0.5%         0.0%  records and blocks
+      3        0   1KiB      96  extents         5  20.0%         0.0%  records
+
+
+      """
   })
 }
