@@ -90,6 +90,17 @@ pub fn Advice.of(candidates: [Candidate]) -> Advice? {
 
 // Returns the days that these choices would recommend if there were no other workload.
 pub fn best_days_alone(choices: Choices, workload: Workload, device_size: Size) -> Size? {
+  claim any try_all(compared, described, size) returned all {
+    compared == choices
+      and size == device_size
+      and described.size == 1
+      and identical(described[0], workload)
+      and (result is none) == all.is_empty()
+      and if result is some(days) {
+        (any one in all { one.days() == days }) and every other in all { other.days() <= days }
+      }
+  }
+
   Advice.of(try_all(choices, [workload], device_size))?.winner.days()
 }
 

@@ -81,6 +81,12 @@ fn name_at(files: [cli.FileOrDash], at: Size) -> Str? {
 
 // A name that's repeated is read only once, since it may be a pipe.
 fn read_workloads(files: [cli.FileOrDash]) -> List<Workload> {
+  claim if succeeds {
+    result.size == files.size and every day in result {
+      any read_workload(_) returned parsed { identical(parsed, day) }
+    }
+  }
+
   var workloads = List<Workload>(), first_at = Map<Text, Size>()
   for at, file in files {
     first = first_at.get_or_insert(file.text(), at)
@@ -116,11 +122,14 @@ fn about(name: Str?, message: LogLine) -> LogLine {
 
 fn main() -> u8 {
   // What's compared is the workloads that were read, on the device and with the choices asked for.
+  // After the recommendation, `describe` compares each alone, and has its own claim for that.
   claim before advice.try_all(compared, described, device_size) {
-    any cli.read<Options>(_, _, _, _, _) returned given {
-      compared == given.choices() and device_size == given.device.bytes
-    } and any read_workloads(_) returned parsed { identical(parsed, described) }
-  } except [recommend]
+    if report.recommendation never called {
+      any cli.read<Options>(_, _, _, _, _) returned given {
+        compared == given.choices() and device_size == given.device.bytes
+      } and any read_workloads(_) returned parsed { identical(parsed, described) }
+    }
+  }
 
   // What's recommended was tried, holds a day, and holds as many as any other that was tried.
   claim before recommend(winner, _, offered) {
@@ -178,23 +187,58 @@ fn main() -> u8 {
 }
 
 fn recommend(winner: Promise, fillings: [Filling], choices: Choices) {
+  claim before report.recommendation(shown) { shown == winner }
+  claim before report.any_mix(shown) { shown == winner }
+
+  // Each workload is described once, in the order given.
+  claim describe.calls.size == fillings.size
+  claim before describe(shown, offered) {
+    identical(shown, fillings[describe.calls.size]) and offered == choices
+  }
+
   Console.print(report.recommendation(winner))
   if fillings.size > 1 { Console.print(report.any_mix(winner)) }
+  for filling in fillings { describe(filling, choices) }
+}
 
-  for filling in fillings {
-    if filling.name is some(name) {
-      alone = advice.best_days_alone(choices, filling.workload, winner.geometry.device_size)
-        else panic("what can be formatted doesn't depend on the workload")
-      Console.print(report.filled_with(name, filling.forecast, alone))
-    } else {
-      Console.print(report.days_and_use(filling.forecast))
+fn describe(filling: Filling, choices: Choices) {
+  // The days and the table of bytes are this workload's own.
+  claim before report.days_and_use(shown) { shown == filling.forecast }
+  claim before report.space_table(space) { space == filling.forecast.usage.space }
+
+  // Its best alone is for the same choices and device.
+  claim before report.filled_with(_, _, alone) {
+    any advice.best_days_alone(compared, day, device_size) returned days {
+      days == alone
+        and compared == choices
+        and identical(day, filling.workload)
+        and device_size == filling.forecast.geometry.device_size
     }
-
-    Console.print(report.space_table(filling.forecast.usage.space))
   }
+
+  forecast = filling.forecast
+  if filling.name is some(name) {
+    alone = advice.best_days_alone(choices, filling.workload, forecast.geometry.device_size)
+      else panic("what can be formatted doesn't depend on the workload")
+    Console.print(report.filled_with(name, forecast, alone))
+  } else {
+    Console.print(report.days_and_use(forecast))
+  }
+
+  Console.print(report.space_table(forecast.usage.space))
 }
 
 fn build_each(fillings: [Filling], memory: Size) -> u8 {
+  // Each workload is built in turn with all of the memory, and it's done only if every build
+  // passed.
+  claim before build(built, day, allowed) {
+    filling = fillings[build.calls.size]
+    built == filling.forecast and identical(day, filling.workload) and allowed == memory
+  }
+
+  claim if result != Exit.mismatch.code { build.calls.size == fillings.size }
+  claim (result != Exit.done.code) == (build failed _)
+
   var code = Exit.done.code, gap = ""
   for filling in fillings {
     summary = build(filling.forecast, filling.workload, memory) catch e {
