@@ -45,6 +45,12 @@ pub spec fn of_root(layout: Layout, days: Int) -> Needs {
   of_folder(layout, Packing {}.with_entries(layout, days, day_name_size))
 }
 
+// One day of each of these in turn, apart from their entries in the root.
+pub spec fn of_days(layout: Layout, mix: [Workload]) -> Needs {
+  day = mix.last() else return Needs {}
+  of_days(layout, mix[..mix.size - 1]).plus(1, of_day(layout, day))
+}
+
 pub proof fn root_only_grows(layout: Layout, fewer: Int, more: Int) {
   require 0 <= fewer <= more
   claim 0 <= of_root(layout, fewer).blocks() <= of_root(layout, more).blocks()

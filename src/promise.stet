@@ -1,6 +1,8 @@
 // How many days a volume is sure to hold, if each may turn out to be any of several workloads.
 // Records and blocks run out separately, so it's enough to count a peak day, which takes the most
 // of each.
+part proofs/promise
+
 import ./cost { Demand }
 import ./forecast { Resource, fits, runs_out }
 import ./geometry { Geometry, Layout }
