@@ -37,3 +37,16 @@ done
 
 "$PROGRAM" lab --device 4TB --memory 500MB > out
 expect_text 'Built as a scale model'
+
+# Nor is any mix of the workloads visited. The last has the most records, and the first the most blocks.
+mkdir guesses
+for n in $(seq 2000); do
+  echo "$((1000000 + n))000 files name 20 size $((20000 - 9 * n))" > "guesses/$n"
+done
+timeout 60 "$PROGRAM" guesses/* --device 64PiB --no-build > out
+expect_text ' days of any mix.'
+[ "$(grep -c '^Filled with guesses/' out)" = 2000 ] || { echo "a workload wasn't reported"; exit 1; }
+
+# Each workload is built, and a pipe can be named twice although it can be read only once.
+cat lab | "$PROGRAM" /dev/stdin tiny /dev/stdin --device 16GB > out
+[ "$(grep -c '^Built at full size' out)" = 3 ] || { cat out; exit 1; }
