@@ -25,6 +25,8 @@ type WorkloadFiles = List<cli.FileOrDash> where it.size > 0
 // WORKLOAD is a file, or - for standard input, that describes one day in lines such as
 // `24 folders name 7` and, indented under it, `5000 files name 28 size 180`. Where an option can be
 // repeated, repeat it to compare several values, or leave it out to compare the usual ones.
+// Give several workloads, as in `advisor lab.txt fast.txt --device 4TB`, to find the one format
+// that's sure to hold the most days of any mix of them. Only one of them can be -.
 data Options {
   workloads: WorkloadFiles,
   device: ByteSize,  // the size of the device, such as 4TB or 512GiB

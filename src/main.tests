@@ -363,6 +363,14 @@ test "a reader that goes away ends the tool with 141" with scenarios {
   })
 }
 
+test "--help shows how to give several workloads" with scenarios {
+  with_tool(() => {
+    help = run_command("--help").stdout
+    expect help.starts_with("usage: advisor [options] WORKLOAD...\n")
+    expect help.contains("advisor lab.txt fast.txt --device 4TB")
+  })
+}
+
 test "the first workload that can't be read is named, and nothing is printed" with scenarios {
   with_tool(() => {
     (names, message) = each(
