@@ -129,7 +129,6 @@ pub fn try_all(choices: Choices, workloads: [Workload], device_size: Size) -> Li
     }
 
     for done, rule in choices.record_rules {
-      invariant every candidate in candidates { candidate.answers(choices, workloads, device_size) }
       invariant every earlier in days[..days_done] {
         has_each_rule(candidates, choices.record_rules, earlier.layout, device_size)
       }

@@ -34,7 +34,6 @@ pub proof fn any_mix_fits(promise: Promise, workloads: [Workload], mix: [Workloa
     needs.of_root(layout, mix.size).plus(1, needs.of_days(layout, mix)),
   )
 
-  prove fits(promise.geometry, promise.peak, mix.size)
   mix_within_peak(promise.peak, mix)
 }
 

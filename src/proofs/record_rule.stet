@@ -35,7 +35,6 @@ proof fn fitted_holds_as_many(fitted: Geometry, other: Geometry, day: Demand, da
   spec blocks = day.blocks
   spec root = needs.of_root(day.layout, days).blocks()
   if fitted.records <= days * per_day {
-    prove fitted.records / per_day <= days
     needs.root_only_grows(day.layout, fitted.records / per_day, days)
     prove fitted.records * blocks <= days * blocks * per_day
     prove fitted.records * blocks <= (other.heap_blocks - root) * per_day
