@@ -55,6 +55,7 @@ pub fn Candidate.layout(self) -> Layout { @promise.geometry.layout }
 
 pub fn Candidate.filled_with(self, workload: Workload) -> Forecast {
   claim result.geometry == @promise.geometry and result.day.is_of(workload)
+  claim if promise.covers(@promise.peak, result.day.cost.needs()) { result.usage.days >= @days() }
 
   // However many days it holds, every file and folder has a record, and every byte is counted once.
   claim result.usage.records == 1 + result.usage.days * (workload.files + workload.folders)

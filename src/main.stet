@@ -142,7 +142,7 @@ fn main() -> u8 {
     }
   }
 
-  // Each workload has a forecast of its own on the recommended volume, and those are what's built.
+  // Each workload has a forecast of its own on the recommended volume.
   claim before recommend(winner, shown, _) {
     any read_workloads(_) returned parsed {
       shown.size == parsed.size and every at, filling in shown {
@@ -153,6 +153,12 @@ fn main() -> u8 {
     }
   }
 
+  // No workload is shown to last fewer days than were promised.
+  claim before recommend(winner, shown, _) {
+    every filling in shown { filling.forecast.usage.days >= winner.days }
+  }
+
+  // What's built is what was shown.
   claim before build_each(built, _) {
     any recommend(_, shown, _) returned _ { identical(built, shown) }
   }

@@ -20,7 +20,7 @@ pub spec fn is_peak_of(peak: Demand, workloads: [Workload]) -> Bool {
     })
 }
 
-spec fn covers(peak: Demand, needed: Needs) -> Bool {
+pub spec fn covers(peak: Demand, needed: Needs) -> Bool {
   needed.records <= peak.records
     and needed.blocks() <= peak.blocks
     and (peak.is_out_of_reach or not needed.is_out_of_reach)
