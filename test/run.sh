@@ -38,7 +38,7 @@ done
 "$PROGRAM" lab --device 4TB --memory 500MB > out
 expect_text 'Built as a scale model'
 
-# Nor is any mix of the workloads visited. The last has the most records, and the first the most blocks.
+# Time grows only in proportion to the number of workloads.
 mkdir guesses
 for n in $(seq 2000); do
   echo "$((1000000 + n))000 files name 20 size $((20000 - 9 * n))" > "guesses/$n"
