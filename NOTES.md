@@ -1,12 +1,15 @@
 # Notes
 
 ## Open questions about the spec
-None.
+- Should `--round` ever cost a day? The nearest multiple can hold fewer days than the fitted count,
+  which breaks rule 3 and SPEC.md's last promise. The ticket doesn't lift that rule, so for now the
+  fitted count is kept in just those runs. The multiple on its other side isn't tried, though it
+  sometimes holds every day.
 
 ## Rules that must always hold
 1. For every workload, the use that was predicted is the use that's measured on the built volume.
 2. For every workload, data, overhead and free space add up exactly to the size of the device.
-3. No candidate that was tried could promise more days than the recommended one.
+3. No candidate that was tried could promise more days than the recommended one, rounded or not.
 4. A volume that's filled with one workload never runs out before the day that I was told, and it
    does run out on that day, of what I was told.
 5. Comparing candidates takes no longer for billions of files than for a few. Its time may grow in
@@ -15,6 +18,7 @@ None.
 7. A scale model runs out of what the winner does, or I'm told that it doesn't.
 8. Whichever of my workloads each day turns out to be, in any order, the recommended volume holds at
    least the days that I was promised.
+9. The record count that I'm told to use is the one that's reported on and built.
 
 ## Other rules that a user would notice
 - The figures are for the program's own format, and only a guide to ext4 or FAT.
@@ -26,6 +30,11 @@ None.
   it holds of any. Its "used" and "blocks used" are each the most that any has used after those days,
   and it "runs out of" everything that any lacks on the next.
 - `fitted` is the count for a day with the most records of any workload and the most blocks of any.
+- `--round` takes a winner that came from `fitted` to the nearest multiple, and a half goes up. It's
+  done after the comparison, so the candidates and each workload's best alone aren't rounded.
+- If that multiple is 0, can't be formatted or would promise fewer days, the report and the exit code
+  are as they'd be without `--round`, and a line on standard error says why.
+- Rounding keeps the days of any mix. A workload that lasts longer alone may gain or lose some.
 - Several workloads are each named as typed, in the order given. A lone one isn't named, unless it
   can't be read.
 - Each workload's build is what it would get alone for the winner's layout and record count. Each may
@@ -51,4 +60,5 @@ None.
 - Unused records are overhead, and not free space. "Blocks used" leaves out the bitmaps and tables.
 - A workload's lines can end in LF, CR LF or CR.
 - A number can have underscores, but no points or commas, since `1.000` could mean two things.
+- A count is at most 2^56, in `--round` as elsewhere.
 - Percentages are rounded down.
