@@ -2,9 +2,9 @@
 import parallel
 import ./cost { Demand }
 import ./forecast { Forecast }
-import ./geometry { BlockSize, Geometry, Layout, Scheme }
+import ./geometry { BlockSize, Geometry, Layout, RecordCount, Scheme }
 import ./promise { Promise }
-import ./record_rule { RecordRule }
+import ./record_rule { RecordRule, Rounding }
 import ./workload { Workload }
 
 // The usual inline capacities, apart from 0, fill records whose sizes are powers of two.
@@ -62,6 +62,15 @@ pub fn Candidate.filled_with(self, workload: Workload) -> Forecast {
   claim result.usage.space.data() == result.usage.days * workload.bytes
 
   Forecast.of(@promise.geometry, cost.of_day(@layout(), workload))
+}
+
+// Only a fitted count is rounded. Returns none if the nearest multiple can't be formatted or would
+// cost a day, since what's recommended has to hold as many days as anything that was tried.
+pub fn Candidate.rounded(self, rounding: Rounding) -> Candidate? {
+  if @rule is not :fitted { return self }
+  records = try RecordCount.of(rounding.nearest(@promise.geometry.records))
+  rounded = try Candidate.of(:exactly(records), @promise.geometry.device_size, @promise.peak)
+  if rounded.days() < @days() { none } else { rounded }
 }
 
 // Sorts the best first. Of two that hold as many days, the better has more room left in whichever

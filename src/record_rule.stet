@@ -108,3 +108,21 @@ fn leaves_enough_blocks(device_size: Size, day: Demand, records: RecordCount) ->
   spare_blocks = geometry.heap_blocks - cost.of_root(day.layout, items / day.records).blocks()
   i128(items) * day.blocks <= i128(spare_blocks) * day.records
 }
+
+// Rounds a count of records to a multiple of `step`.
+pub data Rounding { step: RecordCount }
+
+pub Rounding is Shown {
+  fn text(self) -> Text { "{@step}" }
+}
+
+pub Rounding is FromText {
+  misfit = "must be a whole number from 1 to 2^56, such as 100_000"
+
+  fn read(text: Str) -> Rounding? {
+    Rounding { step: try RecordCount.of(try units.parse_count(text)) }
+  }
+}
+
+// A half goes up. The result may be 0, or more records than any volume can have.
+pub fn Rounding.nearest(self, count: RecordCount) -> Int { (count + @step / 2) / @step * @step }
