@@ -2,11 +2,11 @@
 import cli
 import io
 import system
-import ./advice { Advice, Choices }
+import ./advice { Advice, Candidate, Choices }
 import ./forecast { Forecast }
-import ./geometry { BlockSize, Scheme }
+import ./geometry { BlockSize, RecordCount, Scheme }
 import ./promise { Promise }
-import ./record_rule { RecordRule }
+import ./record_rule { RecordRule, Rounding }
 import ./report
 import ./scale { TooLarge }
 import ./trial { Mismatch }
@@ -34,6 +34,7 @@ data Options {
   inline: List<ByteSize>,  // how many bytes of a small file a record can hold
   pointers: List<Scheme>,  // a pointer scheme to try
   records: List<RecordRule>,  // a record count to try: fitted, a number, or a ratio such as 1/16KiB
+  round: Rounding?,  // round a fitted record count to the nearest multiple, unless that costs a day
   all: Bool,  // list every candidate
   memory: ByteSize = ByteSize { bytes: 1 << 30 },  // about how much memory the build may use
   no_build: Bool,  // only compare
@@ -46,6 +47,7 @@ Options is cli.Cli {
   inline as "--inline SIZE",
   pointers as "--pointers",
   records as "--records COUNT",
+  round as "--round COUNT",
   memory as "--memory SIZE"
 }
 
@@ -134,7 +136,7 @@ fn main() -> u8 {
   }
 
   // What's recommended was tried, holds a day, and holds as many as any other that was tried.
-  claim before recommend(winner, _, offered) {
+  claim before recommend(winner, _, offered, _) {
     winner.days > 0 and any advice.try_all(compared, _, _) returned all {
       compared == offered
         and (any one in all { one.promise == winner })
@@ -143,7 +145,7 @@ fn main() -> u8 {
   }
 
   // Each workload has a forecast of its own on the recommended volume.
-  claim before recommend(winner, shown, _) {
+  claim before recommend(winner, shown, _, _) {
     any read_workloads(_) returned parsed {
       shown.size == parsed.size and every at, filling in shown {
         identical(filling.workload, parsed[at])
@@ -154,13 +156,13 @@ fn main() -> u8 {
   }
 
   // No workload is shown to last fewer days than were promised.
-  claim before recommend(winner, shown, _) {
+  claim before recommend(winner, shown, _, _) {
     every filling in shown { filling.forecast.usage.days >= winner.days }
   }
 
   // What's built is what was shown.
   claim before build_each(built, _) {
-    any recommend(_, shown, _) returned _ { identical(built, shown) }
+    any recommend(_, shown, _, _) returned _ { identical(built, shown) }
   }
 
   options = cli.read<Options>("advisor") catch e { return cli.report(e) }
@@ -183,18 +185,27 @@ fn main() -> u8 {
   )
   if best.winner.days() == 0 { return complain(:no_fit, "no candidate holds a whole day") }
 
+  recommended = round_if_asked(best.winner, options.round)
   fillings = List.filled_by(workloads.size, at => Filling {
     name: name_at(options.workloads, at),
     workload: workloads[at],
-    forecast: best.winner.filled_with(workloads[at]),
+    forecast: recommended.filled_with(workloads[at]),
   })
 
-  recommend(best.winner.promise, fillings, choices)
+  recommend(recommended.promise, fillings, choices, best.winner.promise.geometry.records)
   if options.no_build { return Exit.done.code }
   build_each(fillings, options.memory.bytes)
 }
 
-fn recommend(winner: Promise, fillings: [Filling], choices: Choices) {
+// Returns the winner as it is if it can't be rounded, and says why on standard error.
+fn round_if_asked(winner: Candidate, asked: Rounding?) -> Candidate {
+  rounding = asked else return winner
+  if winner.rounded(rounding) is some(rounded) { return rounded }
+  io.print_error("advisor: {report.not_rounded(winner.promise, rounding)}")
+  winner
+}
+
+fn recommend(winner: Promise, fillings: [Filling], choices: Choices, unrounded: RecordCount) {
   claim before report.recommendation(shown) { shown == winner }
   claim before report.any_mix(shown) { shown == winner }
 
@@ -205,6 +216,7 @@ fn recommend(winner: Promise, fillings: [Filling], choices: Choices) {
   }
 
   Console.print(report.recommendation(winner))
+  if winner.geometry.records != unrounded { Console.print(report.rounded(unrounded, winner)) }
   if fillings.size > 1 { Console.print(report.any_mix(winner)) }
   for filling in fillings { describe(filling, choices) }
 }

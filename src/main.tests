@@ -12,6 +12,8 @@ fn with_tool(scene: fn()) {
     ("large.txt", "3 files name 12 size 20000\n"),
     ("many.txt", "50000 files name 12 size 90\n"),
     ("few.txt", "500 files name 12 size 20000\n"),
+    ("day.txt", "4 folders name 6\n  250 files name 20 size 180\n  10 files name 12 size 30000\n"),
+    ("busy.txt", "4 folders name 6\n  400 files name 20 size 180\n  6 files name 12 size 30000\n"),
     ("typo.txt", "3 files name 12 size 20000\n1 file name 256 size 1\n"),
     ("día libre", ""),
   ]
@@ -924,5 +926,75 @@ test "candidates that hold no day of every workload are listed, and it exits wit
 
 
       """
+  })
+}
+
+const one_kib_layout = "--block-size 1024 --inline 224 --pointers extents"
+
+test "--round takes a count of at least 1, and --help shows it" with scenarios {
+  with_tool(() => {
+    expect run_command("--help").stdout.contains("--round COUNT")
+    for count in ["0", "-100", "1.5", "1,000", "1kB", "fitted", "_", "''", ""] {
+      result = run_command("day.txt --device 23200000 --round {count}")
+      expect result.exit_code == 2 and result.stdout == "" and result.stderr.contains("--round")
+    }
+  })
+}
+
+// Returns the lines of a report that come before `Recommended: `, and the rest.
+fn cut_at_recommendation(report_text: Str) -> (Str, Str) {
+  (comparison, some(rest)) = report_text.cut_text("Recommended: ") else panic("a day fits")
+  (comparison, rest)
+}
+
+test "a rounded count is reported on and built as if it had been asked for" with scenarios {
+  with_tool(() => {
+    (names, unrounded, records) =
+      each(("day.txt", "136,651", 137_000), ("day.txt busy.txt", "194,039", 194_000))
+    command = "{names} --device 200MB {one_kib_layout} --memory {each("1GiB", "5MB", "1kB")}"
+    rounded = run_command("{command} --round 1_000")
+    asked = run_command("{command} --records {records}")
+    expect rounded.exit_code == asked.exit_code and rounded.stderr == asked.stderr
+
+    // The comparison and each workload's best alone are those of a run that isn't rounded.
+    plain = run_command(command).stdout
+    var bests = plain.lines().filter(line => line.starts_with("The best"))
+    var expected: List<Str> = cut_at_recommendation(asked.stdout).1.lines().map(line => {
+      if line.starts_with("The best") { bests.remove(0) } else { line }
+    })
+
+    news = "Rounded from {unrounded} records to {records.with_commas()}."
+    expected.insert(1, news)
+    (comparison, rest) = cut_at_recommendation(rounded.stdout)
+    expect comparison == cut_at_recommendation(plain).0
+    expect rest.lines() == expected
+  })
+}
+
+test "a multiple that wouldn't hold the days isn't recommended, and standard error says so"
+    with scenarios {
+  with_tool(() => {
+    (names, step, nearest, days) = each(
+      ("day.txt", 5000, "15,000", "15 days"),    // It would run out of records,
+      ("day.txt", 10_000, "20,000", "15 days"),  // or of blocks,
+      ("day.txt", 100_000, "0", "15 days"),      // or have no record for the root.
+      ("day.txt", 1 << 56, "0", "15 days"),
+      ("day.txt busy.txt", 10_000, "20,000", "13 days"),
+    )
+    command = "{names} --device 23200000 {one_kib_layout}"
+    expect run_command("{command} --round {step}") == CommandResult {
+      exit_code: 0,
+      stdout: run_command(command).stdout,
+      stderr: "advisor: the record count wasn't rounded: the nearest multiple, {nearest}, "
+        + "wouldn't hold {days}\n",
+    }
+  })
+}
+
+test "--round changes nothing if no candidate holds a day" with scenarios {
+  with_tool(() => {
+    command = "day.txt --device {each("0", "1MB")}"
+    result = run_command("{command} --round {each(100, 100_000)}")
+    expect result.exit_code == 1 and result == run_command(command)
   })
 }

@@ -2,7 +2,9 @@
 import unicode { Align }
 import ./advice { Advice, Candidate, Choices }
 import ./forecast { Forecast, Resource }
+import ./geometry as geometries { RecordCount }
 import ./promise { Promise }
+import ./record_rule { Rounding }
 import ./space { Space, Usage }
 import ./trial { Trial }
 import ./units
@@ -15,6 +17,16 @@ pub fn each_day(name: Str?, day: Workload) -> Text {
 
 pub fn recommendation(winner: Promise) -> Text {
   "Recommended: {winner.geometry.layout.description()}"
+}
+
+pub fn rounded(unrounded: RecordCount, winner: Promise) -> Text {
+  "Rounded from {unrounded.with_commas()} records to {winner.geometry.records.with_commas()}."
+}
+
+pub fn not_rounded(winner: Promise, rounding: Rounding) -> Text {
+  nearest = rounding.nearest(winner.geometry.records)
+  "the record count wasn't rounded: the nearest multiple, {nearest.with_commas()}, "
+    + "wouldn't hold {units.counted(winner.days, "day")}"
 }
 
 pub fn any_mix(winner: Promise) -> Text {
