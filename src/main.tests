@@ -998,3 +998,400 @@ test "--round changes nothing if no candidate holds a day" with scenarios {
     expect result.exit_code == 1 and result == run_command(command)
   })
 }
+
+test "a round count for the lab, as in README.md" with scenarios {
+  with_tool(() => {
+    result = run_command("lab.txt --device 4000000000000 --round 100_000 --no-build")
+    expect result.exit_code == 0
+    expect result.stderr == ""
+    expect result.stdout == """
+      Each day: 404,200 files, 1,001 folders, 3,024,928,000 bytes
+      Candidates tried: 681
+
+      Best with         days  block  inline  pointers      records   used  blocks used  runs out of
+      512B blocks      1,293   512B     224  extents   524,252,379  99.9%        99.9%  records and blocks
+      1KiB blocks      1,281   1KiB     224  extents   519,439,413  99.9%        99.9%  records and blocks
+      2KiB blocks      1,281   2KiB     224  extents   519,457,311  99.9%        99.9%  records and blocks
+      4KiB blocks      1,234   4KiB     224  extents   500,231,105  99.9%        99.9%  records and blocks
+      8KiB blocks      1,149   8KiB     224  extents   465,713,728  99.9%        99.9%  records and blocks
+      16KiB blocks     1,068  16KiB    2016  extents   433,097,832  99.9%        99.9%  records and blocks
+      32KiB blocks     1,064  32KiB    2016  extents   431,286,817  99.9%        99.9%  records and blocks
+      64KiB blocks     1,055  64KiB    2016  extents   427,707,449  99.9%        99.9%  records and blocks
+      0 inline         1,253   512B       0  extents   507,958,270  99.9%        99.9%  records and blocks
+      32 inline        1,253   512B      32  extents   507,958,270  99.9%        99.9%  records and blocks
+      96 inline        1,243   512B      96  extents   503,862,215  99.9%        99.9%  records and blocks
+      224 inline       1,293   512B     224  extents   524,252,379  99.9%        99.9%  records and blocks
+      480 inline       1,251   512B     480  extents   507,310,885  99.9%        99.9%  records and blocks
+      992 inline       1,165   2KiB     992  extents   472,356,312  99.9%        99.9%  records and blocks
+      2016 inline      1,072   2KiB    2016  extents   434,730,547  99.9%        99.9%  records and blocks
+      4064 inline        877   4KiB    4064  extents   355,437,527  99.9%        99.9%  records and blocks
+      extents          1,293   512B     224  extents   524,252,379  99.9%        99.9%  records and blocks
+      indirect         1,278   2KiB     224  indirect  518,151,250  99.9%        99.9%  records and blocks
+      chain            1,279   2KiB     224  chain     518,442,684  99.9%        99.9%  records and blocks
+      fitted records   1,293   512B     224  extents   524,252,379  99.9%        99.9%  records and blocks
+      1/4KiB records   1,255   512B     224  extents   976,562,500  52.0%        99.9%  blocks
+      1/16KiB records    602   512B       0  extents   244,140,625  99.9%        47.8%  records
+      1/64KiB records    150   512B       0  extents    61,035,156  99.5%        11.8%  records
+
+      Recommended: 512B blocks, 256-byte records with 224 bytes inline, extents
+      Rounded from 524,252,379 records to 524,300,000.
+      It holds 1,293 days. On day 1,294 it runs out of records and blocks.
+      Records used: 523,924,894 of 524,300,000 (99.9%)
+      Blocks used: 7,543,623,238 of 7,548,314,647 (99.9%)
+
+                                                bytes   share
+      Data                          3,911,231,904,000   97.7%
+        in blocks                   3,830,796,960,000   95.7%
+        inline                         80,434,944,000    2.0%
+      Overhead                         86,366,094,592    2.1%
+        superblock                                512    0.0%
+        block bitmap                      976,562,688    0.0%
+        record bitmap                      65,537,536    0.0%
+        chain table                                 0    0.0%
+        records in use                 53,689,828,864    1.3%
+        unused records                     96,027,136    0.0%
+        padding between records                     0    0.0%
+        folder entries                 19,038,415,167    0.4%
+        slack in folders' blocks        1,326,546,625    0.0%
+        pointer blocks                    635,536,384    0.0%
+        slack in files' blocks         10,537,639,680    0.2%
+        past the last usable block                  0    0.0%
+      Free                              2,402,001,408    0.0%
+      Device                        4,000,000,000,000  100.0%
+
+
+      """
+  })
+}
+
+test "a half is rounded up, and the rounded volume is built" with scenarios {
+  with_tool(() => {
+    result = run_command("day.txt --device 23200000 {one_kib_layout} --records fitted --round 100")
+    expect result.exit_code == 0
+    expect result.stderr == ""
+    expect result.stdout == """
+      Each day: 1,040 files, 5 folders, 1,380,000 bytes
+      Candidates tried: 1
+
+      Rank  days  block  inline  pointers  records   used  blocks used  runs out of
+      1       15   1KiB     224  extents    15,850  98.9%        98.8%  records and blocks
+
+      Recommended: 1KiB blocks, 256-byte records with 224 bytes inline, extents
+      Rounded from 15,850 records to 15,900.
+      It holds 15 days. On day 16 it runs out of records and blocks.
+      Records used: 15,676 of 15,900 (98.5%)
+      Blocks used: 18,481 of 18,675 (98.9%)
+
+                                         bytes   share
+      Data                          20,700,000   89.2%
+        in blocks                   18,000,000   77.5%
+        inline                       2,700,000   11.6%
+      Overhead                       2,301,344    9.9%
+        superblock                       1,024    0.0%
+        block bitmap                     3,072    0.0%
+        record bitmap                    2,048    0.0%
+        chain table                          0    0.0%
+        records in use               1,312,156    5.6%
+        unused records                  57,344    0.2%
+        padding between records              0    0.0%
+        folder entries                 448,785    1.9%
+        slack in folders' blocks        44,659    0.1%
+        pointer blocks                       0    0.0%
+        slack in files' blocks         432,000    1.8%
+        past the last usable block         256    0.0%
+      Free                             198,656    0.8%
+      Device                        23,200,000  100.0%
+
+      Built at full size.
+                       predicted    measured
+      days                    15          15
+      records             15,676      15,676
+      blocks              18,481      18,481
+      data bytes      20,700,000  20,700,000
+      overhead bytes   2,301,344   2,301,344
+      free bytes         198,656     198,656
+      Every kind of overhead matches too, and one more day ran out of records.
+
+      """
+  })
+}
+
+test "a rounded volume can run out of blocks alone" with scenarios {
+  with_tool(() => {
+    result = run_command(
+      "day.txt --device 200000000 {one_kib_layout} " + "--records fitted --round 1000 --no-build"
+    )
+    expect result.exit_code == 0
+    expect result.stderr == ""
+    expect result.stdout == """
+      Each day: 1,040 files, 5 folders, 1,380,000 bytes
+      Candidates tried: 1
+
+      Rank  days  block  inline  pointers  records   used  blocks used  runs out of
+      1      130   1KiB     224  extents   136,651  99.4%        99.4%  records and blocks
+
+      Recommended: 1KiB blocks, 256-byte records with 224 bytes inline, extents
+      Rounded from 136,651 records to 137,000.
+      It holds 130 days. On day 131 it runs out of blocks.
+      Records used: 135,851 of 137,000 (99.1%)
+      Blocks used: 160,163 of 161,020 (99.4%)
+
+                                          bytes   share
+      Data                          179,400,000   89.7%
+        in blocks                   156,000,000   78.0%
+        inline                       23,400,000   11.7%
+      Overhead                       19,722,432    9.8%
+        superblock                        1,024    0.0%
+        block bitmap                     24,576    0.0%
+        record bitmap                    17,408    0.0%
+        chain table                           0    0.0%
+        records in use               11,370,056    5.6%
+        unused records                  294,144    0.1%
+        padding between records               0    0.0%
+        folder entries                3,889,470    1.9%
+        slack in folders' blocks        381,242    0.1%
+        pointer blocks                        0    0.0%
+        slack in files' blocks        3,744,000    1.8%
+        past the last usable block          512    0.0%
+      Free                              877,568    0.4%
+      Device                        200,000,000  100.0%
+
+
+      """
+  })
+}
+
+test "a count is rounded once for several workloads, and built for each" with scenarios {
+  with_tool(() => {
+    result = run_command(
+      "day.txt busy.txt --device 100000000 --block-size 1024 --block-size 4096 --inline 224 --pointers extents "
+        + "--records fitted --records 1/4096 --round 1000"
+    )
+    expect result.exit_code == 0
+    expect result.stderr == ""
+    expect result.stdout == """
+      Each day of day.txt: 1,040 files, 5 folders, 1,380,000 bytes
+      Each day of busy.txt: 1,624 files, 5 folders, 1,008,000 bytes
+      Candidates tried: 4
+
+      Rank  days  block  inline  pointers  records   used  blocks used  runs out of
+      1       59   1KiB     224  extents    97,019  99.0%        99.0%  records and blocks
+      2       56   4KiB     224  extents    92,506  98.6%        98.6%  records and blocks
+      3       14   1KiB     224  extents    24,414  93.4%        18.8%  records
+      4       14   4KiB     224  extents    24,414  93.4%        20.0%  records
+
+      Recommended: 1KiB blocks, 256-byte records with 224 bytes inline, extents
+      Rounded from 97,019 records to 97,000.
+      With 97,000 records, it holds at least 59 days of any mix.
+
+      Filled with day.txt:
+      It holds 59 days. On day 60 it runs out of blocks.
+      Records used: 61,656 of 97,000 (63.5%)
+      Blocks used: 72,690 of 73,381 (99.0%)
+      The best for this workload alone holds 65 days.
+
+                                          bytes   share
+      Data                           81,420,000   81.4%
+        in blocks                    70,800,000   70.8%
+        inline                       10,620,000   10.6%
+      Overhead                       17,872,416   17.8%
+        superblock                        1,024    0.0%
+        block bitmap                     12,288    0.0%
+        record bitmap                    12,288    0.0%
+        chain table                           0    0.0%
+        records in use                5,160,396    5.1%
+        unused records                9,048,064    9.0%
+        padding between records               0    0.0%
+        folder entries                1,765,221    1.7%
+        slack in folders' blocks        173,679    0.1%
+        pointer blocks                        0    0.0%
+        slack in files' blocks        1,699,200    1.6%
+        past the last usable block          256    0.0%
+      Free                              707,584    0.7%
+      Device                        100,000,000  100.0%
+
+      Filled with busy.txt:
+      It holds 59 days. On day 60 it runs out of records.
+      Records used: 96,112 of 97,000 (99.0%)
+      Blocks used: 45,314 of 73,381 (61.7%)
+      The best for this workload alone holds 83 days.
+
+                                          bytes   share
+      Data                           59,472,000   59.4%
+        in blocks                    42,480,000   42.4%
+        inline                       16,992,000   16.9%
+      Overhead                       11,787,392   11.7%
+        superblock                        1,024    0.0%
+        block bitmap                     12,288    0.0%
+        record bitmap                    12,288    0.0%
+        chain table                           0    0.0%
+        records in use                7,609,132    7.6%
+        unused records                  227,328    0.2%
+        padding between records               0    0.0%
+        folder entries                2,771,997    2.7%
+        slack in folders' blocks        133,559    0.1%
+        pointer blocks                        0    0.0%
+        slack in files' blocks        1,019,520    1.0%
+        past the last usable block          256    0.0%
+      Free                           28,740,608   28.7%
+      Device                        100,000,000  100.0%
+
+      Build of day.txt:
+      Built at full size.
+                       predicted    measured
+      days                    59          59
+      records             61,656      61,656
+      blocks              72,690      72,690
+      data bytes      81,420,000  81,420,000
+      overhead bytes  17,872,416  17,872,416
+      free bytes         707,584     707,584
+      Every kind of overhead matches too, and one more day ran out of blocks.
+
+      Build of busy.txt:
+      Built at full size.
+                       predicted    measured
+      days                    59          59
+      records             96,112      96,112
+      blocks              45,314      45,314
+      data bytes      59,472,000  59,472,000
+      overhead bytes  11,787,392  11,787,392
+      free bytes      28,740,608  28,740,608
+      Every kind of overhead matches too, and one more day ran out of records.
+
+      """
+  })
+}
+
+test "a count that's already round isn't said to be rounded" with scenarios {
+  with_tool(() => {
+    result = run_command(
+      "day.txt --device 20200000 {one_kib_layout} " + "--records fitted --round 100 --no-build"
+    )
+    expect result.exit_code == 0
+    expect result.stderr == ""
+    expect result.stdout == """
+      Each day: 1,040 files, 5 folders, 1,380,000 bytes
+      Candidates tried: 1
+
+      Rank  days  block  inline  pointers  records   used  blocks used  runs out of
+      1       13   1KiB     224  extents    13,800  98.4%        98.4%  records and blocks
+
+      Recommended: 1KiB blocks, 256-byte records with 224 bytes inline, extents
+      It holds 13 days. On day 14 it runs out of records and blocks.
+      Records used: 13,586 of 13,800 (98.4%)
+      Blocks used: 16,017 of 16,270 (98.4%)
+
+                                         bytes   share
+      Data                          17,940,000   88.8%
+        in blocks                   15,600,000   77.2%
+        inline                       2,340,000   11.5%
+      Overhead                       2,000,928    9.9%
+        superblock                       1,024    0.0%
+        block bitmap                     3,072    0.0%
+        record bitmap                    2,048    0.0%
+        chain table                          0    0.0%
+        records in use               1,137,236    5.6%
+        unused records                  54,784    0.2%
+        padding between records              0    0.0%
+        folder entries                 388,947    1.9%
+        slack in folders' blocks        38,841    0.1%
+        pointer blocks                       0    0.0%
+        slack in files' blocks         374,400    1.8%
+        past the last usable block         576    0.0%
+      Free                             259,072    1.2%
+      Device                        20,200,000  100.0%
+
+
+      """
+  })
+}
+
+test "a winner that came from a number isn't rounded" with scenarios {
+  with_tool(() => {
+    result = run_command(
+      "day.txt --device 23200000 {one_kib_layout} "
+        + "--records 15850 --records 1/4096 --round 100 --no-build"
+    )
+    expect result.exit_code == 0
+    expect result.stderr == ""
+    expect result.stdout == """
+      Each day: 1,040 files, 5 folders, 1,380,000 bytes
+      Candidates tried: 2
+
+      Rank  days  block  inline  pointers  records   used  blocks used  runs out of
+      1       15   1KiB     224  extents    15,850  98.9%        98.8%  records and blocks
+      2        5   1KiB     224  extents     5,664  92.2%        29.0%  records
+
+      Recommended: 1KiB blocks, 256-byte records with 224 bytes inline, extents
+      It holds 15 days. On day 16 it runs out of records and blocks.
+      Records used: 15,676 of 15,850 (98.9%)
+      Blocks used: 18,481 of 18,687 (98.8%)
+
+                                         bytes   share
+      Data                          20,700,000   89.2%
+        in blocks                   18,000,000   77.5%
+        inline                       2,700,000   11.6%
+      Overhead                       2,289,056    9.8%
+        superblock                       1,024    0.0%
+        block bitmap                     3,072    0.0%
+        record bitmap                    2,048    0.0%
+        chain table                          0    0.0%
+        records in use               1,312,156    5.6%
+        unused records                  44,544    0.1%
+        padding between records            512    0.0%
+        folder entries                 448,785    1.9%
+        slack in folders' blocks        44,659    0.1%
+        pointer blocks                       0    0.0%
+        slack in files' blocks         432,000    1.8%
+        past the last usable block         256    0.0%
+      Free                             210,944    0.9%
+      Device                        23,200,000  100.0%
+
+
+      """
+  })
+}
+
+test "a winner that came from a ratio isn't rounded" with scenarios {
+  with_tool(() => {
+    result = run_command(
+      "day.txt --device 23200000 {one_kib_layout} " + "--records 1/1500 --round 100 --no-build"
+    )
+    expect result.exit_code == 0
+    expect result.stderr == ""
+    expect result.stdout == """
+      Each day: 1,040 files, 5 folders, 1,380,000 bytes
+      Candidates tried: 1
+
+      Rank  days  block  inline  pointers  records   used  blocks used  runs out of
+      1       14   1KiB     224  extents    15,466  94.6%        91.8%  records
+
+      Recommended: 1KiB blocks, 256-byte records with 224 bytes inline, extents
+      It holds 14 days. On day 15 it runs out of records.
+      Records used: 14,631 of 15,466 (94.6%)
+      Blocks used: 17,249 of 18,783 (91.8%)
+
+                                         bytes   share
+      Data                          19,320,000   83.2%
+        in blocks                   16,800,000   72.4%
+        inline                       2,520,000   10.8%
+      Overhead                       2,309,184    9.9%
+        superblock                       1,024    0.0%
+        block bitmap                     3,072    0.0%
+        record bitmap                    2,048    0.0%
+        chain table                          0    0.0%
+        records in use               1,224,696    5.2%
+        unused records                 213,760    0.9%
+        padding between records            512    0.0%
+        folder entries                 418,866    1.8%
+        slack in folders' blocks        41,750    0.1%
+        pointer blocks                       0    0.0%
+        slack in files' blocks         403,200    1.7%
+        past the last usable block         256    0.0%
+      Free                           1,570,816    6.7%
+      Device                        23,200,000  100.0%
+
+
+      """
+  })
+}
