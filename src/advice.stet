@@ -64,9 +64,26 @@ pub fn Candidate.filled_with(self, workload: Workload) -> Forecast {
   Forecast.of(@promise.geometry, cost.of_day(@layout(), workload))
 }
 
+// The other volume differs from this fitted one only in its round count, and loses no day by it.
+pub spec fn Candidate.rounds_to(self, other: Promise, rounding: Rounding) -> Bool {
+  @rule is :fitted
+    and other.peak == @promise.peak
+    and other.geometry.is_on(@promise.geometry.layout, @promise.geometry.device_size)
+    and rounding.is_nearest(other.geometry.records, @promise.geometry.records)
+    and other.days == @promise.days
+}
+
 // Only a fitted count is rounded. Returns none if the nearest multiple can't be formatted or would
 // cost a day, since what's recommended has to hold as many days as anything that was tried.
 pub fn Candidate.rounded(self, rounding: Rounding) -> Candidate? {
+  claim if @rule is not :fitted { result == self }
+  claim if @rule is :fitted and result is some(rounded) { @rounds_to(rounded.promise, rounding) }
+
+  // It's refused only if no volume with that count holds the days.
+  claim every other: Promise {
+    if @rounds_to(other, rounding) { result is not none }
+  }
+
   if @rule is not :fitted { return self }
   records = try RecordCount.of(rounding.nearest(@promise.geometry.records))
   rounded = try Candidate.of(:exactly(records), @promise.geometry.device_size, @promise.peak)

@@ -135,11 +135,17 @@ fn main() -> u8 {
     }
   }
 
-  // What's recommended was tried, holds a day, and holds as many as any other that was tried.
-  claim before recommend(winner, _, offered, _) {
+  // What's recommended was tried, apart from the rounding that was asked for. Rounded or not, it
+  // holds a day, and holds as many as any that was tried.
+  claim before recommend(winner, _, offered, unrounded) {
     winner.days > 0 and any advice.try_all(compared, _, _) returned all {
       compared == offered
-        and (any one in all { one.promise == winner })
+        and (any cli.read<Options>(_, _, _, _, _) returned given {
+          any one in all {
+            one.promise.geometry.records == unrounded
+              and is_rounded_as_asked(winner, one, given.round)
+          }
+        })
         and every other in all { other.promise.days <= winner.days }
     }
   }
@@ -197,8 +203,18 @@ fn main() -> u8 {
   build_each(fillings, options.memory.bytes)
 }
 
+spec fn is_rounded_as_asked(shown: Promise, tried: Candidate, asked: Rounding?) -> Bool {
+  if asked is some(rounding) and (any other: Promise { tried.rounds_to(other, rounding) }) {
+    tried.rounds_to(shown, rounding)
+  } else {
+    shown == tried.promise
+  }
+}
+
 // Returns the winner as it is if it can't be rounded, and says why on standard error.
 fn round_if_asked(winner: Candidate, asked: Rounding?) -> Candidate {
+  claim is_rounded_as_asked(result.promise, winner, asked)
+
   rounding = asked else return winner
   if winner.rounded(rounding) is some(rounded) { return rounded }
   io.print_error("advisor: {report.not_rounded(winner.promise, rounding)}")
@@ -208,6 +224,10 @@ fn round_if_asked(winner: Candidate, asked: Rounding?) -> Candidate {
 fn recommend(winner: Promise, fillings: [Filling], choices: Choices, unrounded: RecordCount) {
   claim before report.recommendation(shown) { shown == winner }
   claim before report.any_mix(shown) { shown == winner }
+
+  // The count is said to be rounded just when it has changed.
+  claim (report.rounded called) == (winner.geometry.records != unrounded)
+  claim before report.rounded(from, shown) { from == unrounded and shown == winner }
 
   // Each workload is described once, in the order given.
   claim describe.calls.size == fillings.size

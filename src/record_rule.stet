@@ -124,5 +124,14 @@ pub Rounding is FromText {
   }
 }
 
-// A half goes up. The result may be 0, or more records than any volume can have.
-pub fn Rounding.nearest(self, count: RecordCount) -> Int { (count + @step / 2) / @step * @step }
+// Of two multiples that are as near, it's the larger.
+pub spec fn Rounding.is_nearest(self, multiple: Int, count: Int) -> Bool {
+  multiple % @step == 0 and -@step < 2 * (multiple - count) <= @step
+}
+
+// The result may be 0, or more records than any volume can have.
+pub fn Rounding.nearest(self, count: RecordCount) -> Int {
+  claim every multiple: Int { @is_nearest(multiple, count) == (multiple == result) }
+
+  (count + @step / 2) / @step * @step
+}
