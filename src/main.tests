@@ -192,6 +192,11 @@ test "the examples in README.md" with scenarios {
       Blocks used: 7,543,623,238 of 7,548,338,468 (99.9%)
       """)
 
+    expect run_command("{command} --round 10_000_000", input: example_lab).stdout
+      == run_command(command, input: example_lab).stdout
+    expect run_command("{command} --records 520_000_000", input: example_lab).stdout
+      .contains("It holds 1,283 days.")
+
     usual = "{command} --block-size 4KiB --inline 0 --records 1/16KiB"
     text = run_command(usual, input: example_lab).stdout
     expect text.contains("It holds 602 days. On day 603 it runs out of records.\n")
