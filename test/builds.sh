@@ -55,3 +55,8 @@ expect_line '^It holds 9 days\. On day 10 it runs out of blocks\.$'
 echo '1_000_000 files name 12 size 30' > day
 build --device 360MB --block-size 4KiB --inline 32 --pointers extents --records fitted
 expect_line '^It holds 4 days\.'
+
+# The same, with a round count of records.
+build --device 360MB --block-size 4KiB --inline 32 --pointers extents --round 100_000
+expect_line '^Rounded from 4,224,896 records to 4,200,000\.$'
+expect_line '^Records used: 4,000,005 of 4,200,000 '

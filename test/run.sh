@@ -22,6 +22,11 @@ echo '1 file name 1 size 0' > tiny
 timeout 20 "$PROGRAM" tiny --device 64PiB --no-build > out
 grep -Eq '^It holds [0-9]{3}(,[0-9]{3}){4} days' out || { cat out; exit 1; }
 
+# The largest count to round to, on the largest device, leaves the report as it was.
+timeout 20 "$PROGRAM" tiny --device 64PiB --no-build --round 72057594037927936 > kept 2> why
+cmp out kept
+grep -q "wasn't rounded" why || { cat why; exit 1; }
+
 # A histogram with a line for each size, on the largest device.
 awk 'BEGIN { for (size = 1; size <= 200000; size++) print "50000 files name 20 size " size }' > sizes
 timeout 60 "$PROGRAM" sizes --device 64PiB --no-build > out
