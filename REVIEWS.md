@@ -39,3 +39,54 @@ The program does each of these as README.md or NOTES.md says, but a user could b
 4. **Should the report say which resource goes first within the last day?** SPEC.md asks which runs
    out first. `examples/lab.txt --device 6GB --records 410_000` "runs out of records and blocks", with
    98.8% of its records used and 52.9% of its blocks.
+
+## 2027-01-08, at 48d2b19
+
+**Two bugs found,** both on very large inputs. Neither makes a figure in the report wrong.
+
+### Bugs
+1. **`--memory` doesn't bound a run whose workloads have many lines.** This is a month of days, each
+   about as large as the lab's and listed a file to a line:
+
+       for n in $(seq 30); do seq -f '1 file name 20 size %.0f' 400000 > day$n; done
+       /usr/bin/time -f %MKiB tmp/advisor day* --device 4TB --memory 108MiB
+
+   - Right: it stays at about 108MiB, or exits with 3 and names the memory that would do. NOTES.md
+     says that `--memory` "bounds the whole run", as the ticket for several workloads did (b6087be).
+     README.md and `--help` speak only of the build.
+   - Seen: it peaks at 403MiB, and exits with 0 and no warning. 108MiB is just what the program asks
+     for when these files are given `--memory 1`, and that run takes 343MiB. `day1` alone takes 103MiB.
+   - With the default of 1GiB and `--device 7TB`, it peaks at 1,177MiB, and `day1` alone at 834MiB.
+2. **Thousands of values for one option take minutes, unless `--all` is given.** This is minor, since
+   few would try so many. It looks for the best multiple of 100,000 records, up to a billion:
+
+       tmp/advisor examples/lab.txt --device 4TB --no-build \
+         $(seq -f '--records %.0f' 100000 100000 1000000000)
+
+   - Right: a few seconds. With `--all`, it compares the same 1,736,455 candidates, and prints every
+     one, in 1.8 s.
+   - Seen: 99 s. 5,000 values take 25 s, and 1,000 take 0.5 s.
+
+### What was tried
+- About 22,000 random runs of one to four workloads, watching peak memory, time and the exit code.
+  They built over 16,000 volumes, with no panic or mismatch, and none took more than 7 s. Where one
+  asked for under 600MiB, it was run again with that, and always built. The worst went about 40% over
+  `--memory`, with four workloads and 34MiB. Tens of pairs at 1GiB all stayed under it.
+- The 16 given cases, which all match, and a full-size build with block numbers past 2^32.
+- A pipe and a FIFO that stall for two minutes, a reader that stalls, and closed or full streams.
+- Different files whose names look alike: in Latin-1, with accents composed or not, through a link
+  and `..`, and `-` beside `./-`. Also one input under two names, and a name with a line break.
+- A workload of a million lines, every inline capacity from 0 to 4,064, and options given twice.
+
+### For the owner to decide
+The last review's four questions are still open. These are new, and none breaks a written rule.
+
+1. **Should the usual inline capacities include the workload's own file sizes?** They only fill
+   records whose sizes are powers of two, and the report doesn't hint at what that costs. On 4TB,
+   `100_000 files name 20 size 100` is recommended a format that holds 140,223 days. With
+   `--inline 100` it holds 247,857, which is 76% more. The lab gains nothing this way.
+2. **Should a build be refused on an estimate that's twice what it takes?**
+   `100 files name 9 size 1GB` with `--device 2TB --block-size 512 --pointers indirect` exits with 3,
+   and asks for 1,840MiB. Given that, it takes 900MiB, so the default would have done.
+3. **Should a second `--device` be refused?** Four other options are repeated to compare values, but
+   `--device 4TB --device 1TB` answers for 1TB alone, without a warning. The last `--round` wins too.
