@@ -1,0 +1,48 @@
+# Helpers for the scripts that measure the peak memory of the built program, $PROGRAM.
+# They need GNU time.
+
+fail() {
+  echo "$1, for: $(echo "$arguments" | cut -c -200)"
+  head -n 3 err
+  exit 1
+}
+
+# Runs the program, and sets $code to its exit code and $peak to its peak memory in KiB.
+measure() {
+  arguments=$*
+  code=0
+  env time -o usage -f %M "$PROGRAM" "$@" > out 2> err || code=$?
+  peak=$(tail -n 1 usage)
+}
+
+# Sets $compared to what reading and comparing take alone. They're never refused for memory.
+compare() {
+  measure --memory 1 --no-build "$@"
+  [ $code = 0 ] && [ ! -s err ] || fail "comparing exited with $code"
+  compared=$peak
+}
+
+# These two take the MiB of --memory, and then the program's other arguments.
+
+# Expects a day not to fit, and sets $asked to the most MiB that any workload asks for.
+is_too_little() {
+  memory=$1
+  shift
+  measure --memory ${memory}MiB "$@"
+  [ $code = 3 ] || fail "it exited with $code, and peaked at ${peak}KiB"
+  asked=$(sed -n 's/.*: that takes --memory \([0-9]*\)MiB$/\1/p' err | sort -n | tail -n 1)
+}
+
+# Expects every workload to be built within a tenth and 32MiB more, or what comparing alone takes.
+keeps_to() {
+  memory=$1
+  shift
+  measure --memory 1 --no-build "$@"
+  [ $code = 0 ] && [ ! -s err ] || fail "comparing exited with $code"
+  allowed=$((memory * 1024 * 11 / 10 + 32 * 1024))
+  allowed=$((peak > allowed ? peak : allowed))
+
+  measure --memory ${memory}MiB "$@"
+  [ $code = 0 ] && [ ! -s err ] || fail "it exited with $code"
+  [ $peak -le $allowed ] || fail "it peaked at ${peak}KiB, with ${allowed}KiB allowed"
+}
