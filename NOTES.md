@@ -19,6 +19,8 @@
 8. Whichever of my workloads each day turns out to be, in any order, the recommended volume holds at
    least the days that I was promised.
 9. The record count that I'm told to use is the one that's reported on and built.
+10. Building never takes my run's peak above `--memory` plus a tenth plus 32MiB, or above what reading
+    and comparing alone took, if that's more.
 
 ## Other rules that a user would notice
 - The figures are for the program's own format, and only a guide to ext4 or FAT.
@@ -37,8 +39,12 @@
 - Rounding keeps the days of any mix. A workload that lasts longer alone may gain or lose some.
 - Several workloads are each named as typed, in the order given. A lone one isn't named, unless it
   can't be read.
-- Each workload's build is what it would get alone for the winner's layout and record count. Each may
-  use all of `--memory`, which bounds the whole run, so they're built one at a time.
+- Workloads are built one at a time, each with the winner's layout and record count, and with all of
+  `--memory` that the workloads themselves don't hold.
+- What they hold is estimated from their lines, so the same command always gets the same models and
+  asks for the same memory. A name that's repeated counts each time.
+- The first 12MiB that they hold come out of the margin. So with up to 10,000 lines in all, each
+  build has all of `--memory`. Candidates take none of it, however many there are.
 - A workload that's too large to build gets no heading. Standard error names it and the memory that
   would do, the others are still built, and the exit code is 3.
 - A mismatch gets no heading either. It names its workload and ends the run with 4, even after a 3.

@@ -27,6 +27,8 @@ type WorkloadFiles = List<cli.FileOrDash> where it.size > 0
 // repeated, repeat it to compare several values, or leave it out to compare the usual ones.
 // Give several workloads, as in `advisor lab.txt fast.txt --device 4TB`, to find the one format
 // that's sure to hold the most days of any mix of them. Only one of them can be -.
+// --memory covers each build together with the workloads that were read.
+// Reading and comparing aren't limited by it.
 data Options {
   workloads: WorkloadFiles,
   device: ByteSize,  // the size of the device, such as 4TB or 512GiB
@@ -36,7 +38,9 @@ data Options {
   records: List<RecordRule>,  // a record count to try: fitted, a number, or a ratio such as 1/16KiB
   round: Rounding?,  // round a fitted record count to the nearest multiple, unless that costs a day
   all: Bool,  // list every candidate
-  memory: ByteSize = ByteSize { bytes: 1 << 30 },  // about how much memory the build may use
+
+  // about how much memory the whole run may use while it builds
+  memory: ByteSize = ByteSize { bytes: 1 << 30 },
   no_build: Bool,  // only compare
 } where workloads.count(file => file.file() is none) <= 1, "- can be given only once"
 
@@ -108,7 +112,8 @@ fn read_workloads(files: [cli.FileOrDash]) -> List<Workload> {
       }
     }
 
-    workloads.push(day)
+    // Copying drops the lists' spare room, which `scale.memory_held` doesn't count.
+    workloads.push(copy day)
   }
 
   workloads
@@ -167,8 +172,18 @@ fn main() -> u8 {
   }
 
   // What's built is what was shown.
-  claim before build_each(built, _) {
+  claim before build_each(built, _, _) {
     any recommend(_, shown, _, _) returned _ { identical(built, shown) }
+  }
+
+  // The builds go by the --memory that was given, and allow for every workload that was read.
+  claim before build_each(_, memory, held) {
+    (any cli.read<Options>(_, _, _, _, _) returned given { memory == given.memory.bytes })
+      and any read_workloads(_) returned parsed {
+        any scale.memory_held(counted) returned bytes {
+          bytes == held and identical(counted, parsed)
+        }
+      }
   }
 
   options = cli.read<Options>("advisor") catch e { return cli.report(e) }
@@ -200,7 +215,11 @@ fn main() -> u8 {
 
   recommend(recommended.promise, fillings, choices, best.winner.promise.geometry.records)
   if options.no_build { return Exit.done.code }
-  build_each(fillings, options.memory.bytes)
+
+  // The builds share the memory with the workloads, but needn't with the candidates.
+  _ = take tried
+  _ = take best
+  build_each(fillings, options.memory.bytes, scale.memory_held(workloads))
 }
 
 spec fn is_rounded_as_asked(shown: Promise, tried: Candidate, asked: Rounding?) -> Bool {
@@ -268,12 +287,14 @@ fn describe(filling: Filling, choices: Choices) {
   Console.print(report.space_table(forecast.usage.space))
 }
 
-fn build_each(fillings: [Filling], memory: Size) -> u8 {
-  // Each workload is built in turn with all of the memory, and it's done only if every build
-  // passed.
+fn build_each(fillings: [Filling], memory: Size, held: Size) -> u8 {
+  // Each workload is built in turn with all of the memory that isn't held, and it's done only if
+  // every build passed.
   claim before build(built, day, allowed) {
     filling = fillings[build.calls.size]
-    built == filling.forecast and identical(day, filling.workload) and allowed == memory
+    built == filling.forecast
+      and identical(day, filling.workload)
+      and allowed == max(memory - held, 0)
   }
 
   claim if result != Exit.mismatch.code { build.calls.size == fillings.size }
@@ -281,10 +302,10 @@ fn build_each(fillings: [Filling], memory: Size) -> u8 {
 
   var code = Exit.done.code, gap = ""
   for filling in fillings {
-    summary = build(filling.forecast, filling.workload, memory) catch e {
+    summary = build(filling.forecast, filling.workload, max(memory - held, 0)) catch e {
       match e {
         TooLarge(model) => {
-          needed = model.needed.ceil_div(1 << 20)
+          needed = (held + model.needed).ceil_div(1 << 20)
           message: LogLine = "the winner wasn't built: that takes --memory {needed}MiB"
           code = complain(:not_built, about(filling.name, message))
           continue
@@ -304,7 +325,7 @@ fn build_each(fillings: [Filling], memory: Size) -> u8 {
   code
 }
 
-// Returns the build's summary. Its volume is gone by then, so the next can use all of the memory.
+// Returns the build's summary. Its volume is gone by then, so the next can use the same memory.
 fn build(winner: Forecast, day: Workload, memory: Size) -> Text {
   // A build is reported only after a trial of the winner's layout has passed on this workload.
   claim before report.trial_summary(shown, recommended) {

@@ -317,7 +317,7 @@ test "a volume that isn't as forecast exits with 4, and isn't said to be built" 
   wrong = forecast_of(workload.parse("1 file name 9 size 900"), 100_000)
   day = workload.parse(lab)
   scenarios.run(
-    () => build_each([Filling { name: none, workload: day, forecast: wrong }], 1 << 30),
+    () => build_each([Filling { name: none, workload: day, forecast: wrong }], 1 << 30, held: 0),
     autostart: false,
     () => {
       result = run_command("")
@@ -337,7 +337,7 @@ test "a mismatch names its workload and exits with 4, even after a 3" with scena
   sound = Filling { name: "one", workload: one, forecast: forecast_of(one, 100_000) }
   wrong = Filling { name: "lab", workload: day, forecast: sound.forecast }
   scenarios.run(
-    () => build_each([too_large, sound, wrong, too_large], 1 << 20),
+    () => build_each([too_large, sound, wrong, too_large], 1 << 20, held: 0),
     autostart: false,
     () => {
       result = run_command("")
@@ -349,6 +349,21 @@ test "a mismatch names its workload and exits with 4, even after a 3" with scena
       expect second.starts_with("advisor: lab: this is a bug: the built volume isn't as forecast: ")
     },
   )
+}
+
+test "a build gets only the memory that isn't held, and asks for both" with scenarios {
+  day = workload.parse(lab)
+  filling = Filling { name: none, workload: day, forecast: forecast_of(day, 4_000_000) }
+  (memory, code, expected) = each(
+    (0, 3, "advisor: the winner wasn't built: that takes --memory 101MiB\n"),
+    (100 << 20, 3, "advisor: the winner wasn't built: that takes --memory 101MiB\n"),
+    (101 << 20, 0, "Built as a scale model"),
+    (104 << 20, 0, "Built at full size"),
+  )
+  scenarios.run(() => build_each([filling], memory, held: 100 << 20), autostart: false, () => {
+    result = run_command("")
+    expect result.exit_code == code and (result.stdout + result.stderr).starts_with(expected)
+  })
 }
 
 test "a wrong option exits with 2" with scenarios {
@@ -367,6 +382,15 @@ test "a reader that goes away ends the tool with 141" with scenarios {
     process = start_command("lab --device 4MB")
     process.close_output()
     expect process.wait_for_exit(1m) == 141
+  })
+}
+
+test "--help says what --memory covers" with scenarios {
+  with_tool(() => {
+    help = run_command("--help").stdout
+    expect help.contains("the whole run may use while it builds")
+    expect help.contains("--memory covers each build together with the workloads")
+    expect help.contains("Reading and comparing aren't limited")
   })
 }
 

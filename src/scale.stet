@@ -4,10 +4,31 @@ import ./cost { Day }
 import ./forecast { Forecast, Resource, fits, needs_after, runs_out }
 import ./geometry { Geometry }
 import ./needs
+import ./workload as workloads { Workload }
 
 // What the disk spends on finding a block that it keeps, and the audit on queuing a record.
 const bytes_per_kept_block = 96
 const bytes_per_queued_record = 16
+
+// What a workload takes in memory, with the allocator's rounding. A workload's own share includes
+// its forecast, and a shape's includes the builder's note of the folders that it has yet to write.
+const bytes_per_workload = 1024
+const bytes_per_shape = 64
+const bytes_per_group = 32
+
+// A run may go over --memory by a tenth and 32MiB. This much of that is for the workloads, which is
+// enough for any 10,000 lines.
+const uncounted_bytes = 12 << 20
+
+// An estimate of how much of --memory the workloads keep from every build.
+pub fn memory_held(days: [Workload]) -> Size {
+  bytes = days.sum(day => {
+    bytes_per_workload
+      + day.shapes.sum(shape => bytes_per_shape + shape.groups.size * bytes_per_group)
+  })
+
+  max(bytes - uncounted_bytes, 0)
+}
 
 // `needed` is the memory for the smallest model, which holds one day.
 pub data TooLarge { needed: Int }

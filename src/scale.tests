@@ -131,3 +131,17 @@ test "a model in any memory runs out as the winner does" (drawn: Winner, memory:
     expect model.shortages().all(resource => winner.shortages().has(resource))
   }
 }
+
+test "10,000 lines take nothing from a build, however they're divided among workloads" {
+  line = each("1 file name 9 size 9\n", "1 folder name 9\n")
+  count = each(1, 100, 10_000)
+  expect memory_held(List.filled(count, workload.parse(line.repeat(10_000 / count)))) == 0
+}
+
+test "every kind of line counts as held, in every workload" {
+  (line, bytes) =
+    each(("1 file name 9 size 9\n", 32), ("1 folder name 9\n", 96), ("0 folders name 9\n", 64))
+  day = workload.parse("1 folder name 9\n" + "  {line}".repeat(1000))
+  days = List.filled(500, day)
+  expect 1000 * bytes <= memory_held(days) - memory_held(days[1..]) <= 1000 * bytes + 2000
+}
