@@ -2,6 +2,7 @@
 import cli
 import io
 import system
+import tasks
 import ./advice { Advice, Candidate, Choices }
 import ./forecast { Forecast }
 import ./geometry { BlockSize, RecordCount, Scheme }
@@ -219,6 +220,10 @@ fn main() -> u8 {
   // The builds share the memory with the workloads, but needn't with the candidates.
   _ = take tried
   _ = take best
+
+  // Without a limit, the runtime keeps memory that was freed, even if a build can't use it again.
+  // The limit only has it give that back, and never stops main.
+  tasks.set_process_memory_limit(options.memory.bytes)
   build_each(fillings, options.memory.bytes, scale.memory_held(workloads))
 }
 
