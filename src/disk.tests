@@ -17,3 +17,24 @@ test "a range of bits is set, and no others" (first: u16, count: u8) {
     expect is_set == (start <= bit < start + count)
   }
 }
+
+test "blocks keep their own bytes whether or not they share a slab" {
+  block_size: BlockSize = each(512, paired_size, 1 << 20)
+  count = 5
+  var disk = Disk(1 << 40, block_size)
+  for number in reverse 1..=count {
+    edit block = disk.block_to_write(number)
+    expect block.size == block_size and block.load_le64(0) == 0
+    block.store_le64(0, u64(number))
+    block.store_le64(block_size - 8, u64(number))
+  }
+
+  // Block 0 was never written.
+  for number in 0..=count {
+    block = disk.block(number)
+    expect block.size == block_size
+    expect block.load_le64(0) == u64(number) and block.load_le64(block_size - 8) == u64(number)
+  }
+
+  expect disk.stored_blocks() == count
+}
