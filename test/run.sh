@@ -55,3 +55,8 @@ expect_text ' days of any mix.'
 # Each workload is built, and a pipe can be named twice although it can be read only once.
 cat lab | "$PROGRAM" /dev/stdin tiny /dev/stdin --device 16GB > out
 [ "$(grep -c '^Built at full size' out)" = 3 ] || { cat out; exit 1; }
+
+# The best for each of 10,000 values is found about as quickly as they're compared.
+timeout 30 "$PROGRAM" lab --device 4TB --no-build \
+  $(seq -f '--records %.0f' 100000 100000 1000000000) > out
+[ "$(grep -c '^[0-9]* records ' out)" = 10000 ] || { echo "a value has no row"; exit 1; }
