@@ -1,4 +1,5 @@
 // These tests run the real main on a simulated machine.
+import runtime
 import server/scenarios { CommandResult, run_command, start_command }
 
 const lab = "4 folders name 7\n  50 files name 28 size 180\n  1 file name 12 size 20kB\n"
@@ -160,6 +161,30 @@ test "many candidates are summed up by choice, unless --all is given" with scena
     counts = List.filled_by(13, index => "--records {500 + index}").join(" ")
     thirteen = run_command("lab --device 4MB --block-size 512 --inline 0 --pointers chain {counts}")
     expect thirteen.stdout.lines()[3].starts_with("Best with")
+  })
+}
+
+// Steps stand in for time, since they're the same on any machine.
+fn steps_so_far() -> Int {
+  runtime.read(:test_steps) else panic("a test counts its steps")
+}
+
+fn steps_per_candidate(command: Str, option: Str, values: Size) -> Int {
+  sweep = List.filled_by(values, index => "{option} {index + 1}").join(" ")
+  before = steps_so_far()
+  result = run_command("{command} {sweep}")
+  steps = steps_so_far() - before
+  expect result.stdout.contains("Candidates tried: {values}\n")
+  steps / values
+}
+
+// The other two options have only a few values each.
+test "a candidate takes about as long among thousands as among a hundred" with scenarios {
+  with_tool(() => {
+    (swept, fixed) = each(("--records", "--inline 0"), ("--inline", "--records 1000"))
+    run = each("large.txt", "large.txt --all", "large.txt large.txt")
+    command = "{run} --device 1GB --no-build --block-size 64KiB --pointers extents {fixed}"
+    expect steps_per_candidate(command, swept, 4000) < 2 * steps_per_candidate(command, swept, 100)
   })
 }
 
