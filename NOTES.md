@@ -21,6 +21,7 @@
 9. The record count that I'm told to use is the one that's reported on and built.
 10. Building never takes my run's peak above `--memory` plus a tenth plus 32MiB, or above what reading
     and comparing alone took, if that's more.
+11. The time to compare and report grows about in proportion to the number of candidates.
 
 ## Other rules that a user would notice
 - The figures are for the program's own format, and only a guide to ext4 or FAT.

@@ -1,6 +1,6 @@
 // The text that the command prints.
 import unicode { Align }
-import ./advice { Advice, Candidate, Choices }
+import ./advice { Candidate, Choices }
 import ./forecast { Forecast, Resource }
 import ./geometry as geometries { RecordCount }
 import ./promise { Promise }
@@ -114,28 +114,36 @@ fn usage_row(label: Str, passed: Trial, figure: fn(Usage) -> Int) -> List<Text> 
 // Shows what each choice costs, by the best candidate that makes it.
 pub fn best_for_each_choice(tried: [Candidate], choices: Choices) -> Text {
   var rows: List<List<Text>> = [heading("Best with")]
+  by_block = best_by(tried, each => each.layout().block_size)
   for size in choices.block_sizes {
-    label = "{units.size_text(size)} blocks"
-    add_best(edit rows, label, tried.filter(each => each.layout().block_size == size))
+    add_best(edit rows, "{units.size_text(size)} blocks", by_block.get(size))
   }
 
-  for size in choices.inline_sizes {
-    add_best(edit rows, "{size} inline", tried.filter(each => each.layout().inline_size == size))
-  }
+  by_inline = best_by(tried, each => each.layout().inline_size)
+  for size in choices.inline_sizes { add_best(edit rows, "{size} inline", by_inline.get(size)) }
 
-  for scheme in choices.schemes {
-    add_best(edit rows, scheme.name, tried.filter(each => each.layout().scheme == scheme))
-  }
+  by_scheme = best_by(tried, each => each.layout().scheme)
+  for scheme in choices.schemes { add_best(edit rows, scheme.name, by_scheme.get(scheme)) }
 
-  for rule in choices.record_rules {
-    add_best(edit rows, "{rule} records", tried.filter(each => each.rule == rule))
-  }
+  by_rule = best_by(tried, each => each.rule)
+  for rule in choices.record_rules { add_best(edit rows, "{rule} records", by_rule.get(rule)) }
 
   unicode.format_table(rows, alignments)
 }
 
-fn add_best(edit rows: List<List<Text>>, label: Str, candidates: [Candidate]) {
-  if Advice.of(candidates) is some(advice) { rows.push(candidate_row(label, advice.winner)) }
+// Finds the best candidate for every value of a choice, in one pass. A tie goes to the first.
+fn best_by<K: Key + Copy>(tried: [Candidate], choice: fn(Candidate) -> K) -> Map<K, Candidate> {
+  var bests = Map<K, Candidate>()
+  for candidate in tried {
+    edit best = bests.get_or_insert(choice(candidate), candidate)
+    if candidate.rank() < best.rank() { best = candidate }
+  }
+
+  bests
+}
+
+fn add_best(edit rows: List<List<Text>>, label: Str, best: Candidate?) {
+  if best is some(candidate) { rows.push(candidate_row(label, candidate)) }
 }
 
 pub fn ranking(tried: [Candidate]) -> Text {

@@ -1,4 +1,4 @@
-import ./advice
+import ./advice { Advice }
 import ./workload as workloads
 
 test percent {
