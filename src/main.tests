@@ -402,6 +402,19 @@ test "a wrong option exits with 2" with scenarios {
   })
 }
 
+test "an option that takes one value can't be given twice, and nothing is read" with scenarios {
+  with_tool(() => {
+    (options, name) = each(
+      ("--device 4TB --device 1TB --no-build", "--device"),
+      ("--device=4TB --device 4TB --no-build", "--device"),
+      ("--round 1000 --device 200MB --round 100 --no-build", "--round"),
+      ("--device 20MB --memory 64MiB --memory 64MiB", "--memory"),
+    )
+    expect run_command("{each("day.txt", "missing.txt")} {options}")
+      == CommandResult { exit_code: 2, stderr: "advisor: {name} was given twice (see --help)\n" }
+  })
+}
+
 test "a reader that goes away ends the tool with 141" with scenarios {
   with_tool(() => {
     process = start_command("lab --device 4MB")
