@@ -22,6 +22,7 @@
 10. Building never takes my run's peak above `--memory` plus a tenth plus 32MiB, or above what reading
     and comparing alone took, if that's more.
 11. The time to compare and report grows about in proportion to the number of candidates.
+12. No value that I give for an option is silently replaced by a later one.
 
 ## Other rules that a user would notice
 - The figures are for the program's own format, and only a guide to ext4 or FAT.

@@ -187,7 +187,7 @@ fn main() -> u8 {
       }
   }
 
-  options = cli.read<Options>("advisor") catch e { return cli.report(e) }
+  options = cli.read<Options>("advisor", reject_repeats: true) catch e { return cli.report(e) }
   workloads = read_workloads(options.workloads) catch e { return complain(:bad_input, e.message) }
   choices = options.choices()
   tried = advice.try_all(choices, workloads, options.device.bytes)
