@@ -1462,3 +1462,324 @@ test "a winner that came from a ratio isn't rounded" with scenarios {
       """
   })
 }
+
+test "short workloads each get a model with all of --memory" with scenarios {
+  with_tool(() => {
+    result = run_command(
+      "day.txt busy.txt --device 1000000000 --block-size 1024 --inline 224 "
+        + "--pointers extents --records fitted --memory 3MB"
+    )
+    expect result.exit_code == 0 and result.stderr == ""
+    expect result.stdout == """
+      Each day of day.txt: 1,040 files, 5 folders, 1,380,000 bytes
+      Each day of busy.txt: 1,624 files, 5 folders, 1,008,000 bytes
+      Candidates tried: 1
+
+      Rank  days  block  inline  pointers  records   used  blocks used  runs out of
+      1      595   1KiB     224  extents   970,205  99.9%        99.9%  records and blocks
+
+      Recommended: 1KiB blocks, 256-byte records with 224 bytes inline, extents
+      With 970,205 records, it holds at least 595 days of any mix.
+
+      Filled with day.txt:
+      It holds 595 days. On day 596 it runs out of blocks.
+      Records used: 621,776 of 970,205 (64.0%)
+      Blocks used: 733,052 of 733,770 (99.9%)
+      The best for this workload alone holds 653 days.
+
+                                            bytes   share
+      Data                            821,100,000   82.1%
+        in blocks                     714,000,000   71.4%
+        inline                        107,100,000   10.7%
+      Overhead                        178,164,768   17.8%
+        superblock                          1,024    0.0%
+        block bitmap                      122,880    0.0%
+        record bitmap                     121,856    0.0%
+        chain table                             0    0.0%
+        records in use                 52,038,956    5.2%
+        unused records                 89,197,824    8.9%
+        padding between records               768    0.0%
+        folder entries                 17,801,805    1.7%
+        slack in folders' blocks        1,743,143    0.1%
+        pointer blocks                          0    0.0%
+        slack in files' blocks         17,136,000    1.7%
+        past the last usable block            512    0.0%
+      Free                                735,232    0.0%
+      Device                        1,000,000,000  100.0%
+
+      Filled with busy.txt:
+      It holds 595 days. On day 596 it runs out of records.
+      Records used: 969,256 of 970,205 (99.9%)
+      Blocks used: 456,972 of 733,770 (62.2%)
+      The best for this workload alone holds 830 days.
+
+                                            bytes   share
+      Data                            599,760,000   59.9%
+        in blocks                     428,400,000   42.8%
+        inline                        171,360,000   17.1%
+      Overhead                        116,798,848   11.6%
+        superblock                          1,024    0.0%
+        block bitmap                      122,880    0.0%
+        record bitmap                     121,856    0.0%
+        chain table                             0    0.0%
+        records in use                 76,733,836    7.6%
+        unused records                    242,944    0.0%
+        padding between records               768    0.0%
+        folder entries                 27,954,885    2.7%
+        slack in folders' blocks        1,338,543    0.1%
+        pointer blocks                          0    0.0%
+        slack in files' blocks         10,281,600    1.0%
+        past the last usable block            512    0.0%
+      Free                            283,441,152   28.3%
+      Device                        1,000,000,000  100.0%
+
+      Build of day.txt:
+      Built as a scale model, of 7,812,096 bytes and 7,580 records.
+      The full size would take more --memory.
+                      predicted   measured
+      days                    4          4
+      records             4,181      4,181
+      blocks              4,928      4,928
+      data bytes      5,520,000  5,520,000
+      overhead bytes  1,469,824  1,469,824
+      free bytes        822,272    822,272
+      Every kind of overhead matches too, and one more day ran out of blocks.
+
+      Build of busy.txt:
+      Built as a scale model, of 7,812,096 bytes and 7,580 records.
+      The full size would take more --memory.
+                      predicted   measured
+      days                    4          4
+      records             6,517      6,517
+      blocks              3,072      3,072
+      data bytes      4,032,000  4,032,000
+      overhead bytes  1,057,280  1,057,280
+      free bytes      2,722,816  2,722,816
+      Every kind of overhead matches too, and one more day ran out of records.
+
+      """
+  })
+}
+
+test "each record count has one row, in the order given, unless it can't be formatted"
+    with scenarios {
+  with_tool(() => {
+    result = run_command(
+      "day.txt --device 23200000 --block-size 1024 --block-size 512 --inline 224 --inline 0 "
+        + "--records 20000 --records 19000 --records 18000 --records 17000 --records 16000 "
+        + "--records 15000 --records 14000 --records 13000 --records 12000 --records 11000 "
+        + "--records 10000 --records 900000000 --records fitted --records 16000 --no-build"
+    )
+    expect result.exit_code == 0 and result.stderr == ""
+    expect result.stdout == """
+      Each day: 1,040 files, 5 folders, 1,380,000 bytes
+      Candidates tried: 144
+
+      Best with       days  block  inline  pointers  records   used  blocks used  runs out of
+      1KiB blocks       15   1KiB     224  extents    15,850  98.9%        98.8%  records and blocks
+      512B blocks       15   512B     224  extents    16,064  97.5%        97.5%  records and blocks
+      224 inline        15   512B     224  extents    16,064  97.5%        97.5%  records and blocks
+      0 inline          12   512B       0  extents    13,297  94.3%        94.3%  records and blocks
+      extents           15   512B     224  extents    16,064  97.5%        97.5%  records and blocks
+      indirect          15   1KiB     224  indirect   15,850  98.9%        98.8%  records and blocks
+      chain             15   512B     224  chain      15,938  98.3%        98.3%  records and blocks
+      20000 records     14   512B     224  extents    20,000  73.1%        96.1%  blocks
+      19000 records     14   512B     224  extents    19,000  77.0%        94.8%  blocks
+      18000 records     14   512B     224  extents    18,000  81.2%        93.5%  blocks
+      17000 records     15   512B     224  extents    17,000  92.2%        98.8%  blocks
+      16000 records     15   512B     224  extents    16,000  97.9%        97.4%  records and blocks
+      15000 records     14   1KiB     224  extents    15,000  97.5%        91.2%  records
+      14000 records     13   1KiB     224  extents    14,000  97.0%        83.6%  records
+      13000 records     12   1KiB     224  extents    13,000  96.4%        76.2%  records
+      12000 records     11   1KiB     224  extents    12,000  95.8%        68.9%  records
+      11000 records     10   1KiB     224  extents    11,000  95.0%        61.9%  records
+      10000 records      9   1KiB     224  extents    10,000  94.0%        55.0%  records
+      fitted records    15   512B     224  extents    16,064  97.5%        97.5%  records and blocks
+
+      Recommended: 512B blocks, 256-byte records with 224 bytes inline, extents
+      It holds 15 days. On day 16 it runs out of records and blocks.
+      Records used: 15,676 of 16,064 (97.5%)
+      Blocks used: 36,361 of 37,263 (97.5%)
+
+                                         bytes   share
+      Data                          20,700,000   89.2%
+        in blocks                   18,000,000   77.5%
+        inline                       2,700,000   11.6%
+      Overhead                       2,038,176    8.7%
+        superblock                         512    0.0%
+        block bitmap                     6,144    0.0%
+        record bitmap                    2,048    0.0%
+        chain table                          0    0.0%
+        records in use               1,312,156    5.6%
+        unused records                  99,328    0.4%
+        padding between records              0    0.0%
+        folder entries                 448,785    1.9%
+        slack in folders' blocks        44,147    0.1%
+        pointer blocks                       0    0.0%
+        slack in files' blocks         124,800    0.5%
+        past the last usable block         256    0.0%
+      Free                             461,824    1.9%
+      Device                        23,200,000  100.0%
+
+
+      """
+  })
+}
+
+test "each inline capacity has a row, in the order given, unless it fits no block" with scenarios {
+  with_tool(() => {
+    result = run_command(
+      "day.txt --device 23200000 --block-size 1024 --block-size 512 --inline 32 --inline 0 "
+        + "--inline 1 --inline 179 --inline 180 --inline 181 --inline 224 --inline 480 "
+        + "--inline 481 --inline 992 --inline 993 --pointers chain --pointers extents "
+        + "--records fitted --records 5000 --no-build"
+    )
+    expect result.exit_code == 0 and result.stderr == ""
+    expect result.stdout == """
+      Each day: 1,040 files, 5 folders, 1,380,000 bytes
+      Candidates tried: 72
+
+      Best with       days  block  inline  pointers  records   used  blocks used  runs out of
+      1KiB blocks       15   1KiB     180  extents    15,850  98.9%        98.8%  records and blocks
+      512B blocks       15   512B     224  extents    16,064  97.5%        97.5%  records and blocks
+      32 inline         12   512B      32  extents    13,297  94.3%        94.3%  records and blocks
+      0 inline          12   512B       0  extents    13,297  94.3%        94.3%  records and blocks
+      1 inline          12   512B       1  extents    13,297  94.3%        94.3%  records and blocks
+      179 inline        11   512B     179  extents    11,982  95.9%        95.9%  records and blocks
+      180 inline        15   512B     180  extents    16,042  97.7%        97.7%  records and blocks
+      181 inline        15   512B     181  extents    16,042  97.7%        97.7%  records and blocks
+      224 inline        15   512B     224  extents    16,064  97.5%        97.5%  records and blocks
+      480 inline        13   512B     480  extents    13,645  99.5%        99.5%  records and blocks
+      481 inline         9   1KiB     481  extents    10,395  90.4%        90.4%  records and blocks
+      992 inline         9   1KiB     992  extents    10,395  90.4%        90.4%  records and blocks
+      chain             15   512B     180  chain      15,938  98.3%        98.3%  records and blocks
+      extents           15   512B     224  extents    16,064  97.5%        97.5%  records and blocks
+      fitted records    15   512B     224  extents    16,064  97.5%        97.5%  records and blocks
+      5000 records       4   1KiB      32  chain       5,000  83.6%        40.1%  records
+
+      Recommended: 512B blocks, 256-byte records with 224 bytes inline, extents
+      It holds 15 days. On day 16 it runs out of records and blocks.
+      Records used: 15,676 of 16,064 (97.5%)
+      Blocks used: 36,361 of 37,263 (97.5%)
+
+                                         bytes   share
+      Data                          20,700,000   89.2%
+        in blocks                   18,000,000   77.5%
+        inline                       2,700,000   11.6%
+      Overhead                       2,038,176    8.7%
+        superblock                         512    0.0%
+        block bitmap                     6,144    0.0%
+        record bitmap                    2,048    0.0%
+        chain table                          0    0.0%
+        records in use               1,312,156    5.6%
+        unused records                  99,328    0.4%
+        padding between records              0    0.0%
+        folder entries                 448,785    1.9%
+        slack in folders' blocks        44,147    0.1%
+        pointer blocks                       0    0.0%
+        slack in files' blocks         124,800    0.5%
+        past the last usable block         256    0.0%
+      Free                             461,824    1.9%
+      Device                        23,200,000  100.0%
+
+
+      """
+  })
+}
+
+test "a tie in a row goes to the value that was given first" with scenarios {
+  with_tool(() => {
+    result = run_command(
+      "day.txt --device 23200000 --block-size 1024 --block-size 512 --inline 20 --inline 0 "
+        + "--inline 32 --inline 1 --records fitted --no-build"
+    )
+    expect result.exit_code == 0 and result.stderr == ""
+    expect result.stdout == """
+      Each day: 1,040 files, 5 folders, 1,380,000 bytes
+      Candidates tried: 24
+
+      Best with       days  block  inline  pointers  records   used  blocks used  runs out of
+      1KiB blocks        9   1KiB      20  extents    10,280  91.4%        91.4%  records and blocks
+      512B blocks       12   512B      20  extents    13,297  94.3%        94.3%  records and blocks
+      20 inline         12   512B      20  extents    13,297  94.3%        94.3%  records and blocks
+      0 inline          12   512B       0  extents    13,297  94.3%        94.3%  records and blocks
+      32 inline         12   512B      32  extents    13,297  94.3%        94.3%  records and blocks
+      1 inline          12   512B       1  extents    13,297  94.3%        94.3%  records and blocks
+      extents           12   512B      20  extents    13,297  94.3%        94.3%  records and blocks
+      indirect          12   512B      20  indirect   13,150  95.3%        95.3%  records and blocks
+      chain             12   512B      20  chain      13,208  94.9%        94.9%  records and blocks
+      fitted records    12   512B      20  extents    13,297  94.3%        94.3%  records and blocks
+
+      Recommended: 512B blocks, 64-byte records with 20 bytes inline, extents
+      It holds 12 days. On day 13 it runs out of records and blocks.
+      Records used: 12,541 of 13,297 (94.3%)
+      Blocks used: 41,149 of 43,632 (94.3%)
+
+                                         bytes   share
+      Data                          16,560,000   71.3%
+        in blocks                   16,560,000   71.3%
+        inline                               0    0.0%
+      Overhead                       5,368,704   23.1%
+        superblock                         512    0.0%
+        block bitmap                     6,144    0.0%
+        record bitmap                    2,048    0.0%
+        chain table                          0    0.0%
+        records in use                 802,624    3.4%
+        unused records                  48,384    0.2%
+        padding between records            448    0.0%
+        folder entries                 359,028    1.5%
+        slack in folders' blocks        40,844    0.1%
+        pointer blocks                  24,576    0.1%
+        slack in files' blocks       4,083,840   17.6%
+        past the last usable block         256    0.0%
+      Free                           1,271,296    5.4%
+      Device                        23,200,000  100.0%
+
+
+      """
+  })
+}
+
+test "the whole report when a count can't be rounded" with scenarios {
+  with_tool(() => {
+    result = run_command(
+      "day.txt --device 23200000 --block-size 1024 --inline 224 --pointers extents "
+        + "--records fitted --round 5000 --no-build"
+    )
+    expect result.exit_code == 0 and result.stderr.contains("wasn't rounded")
+    expect result.stdout == """
+      Each day: 1,040 files, 5 folders, 1,380,000 bytes
+      Candidates tried: 1
+
+      Rank  days  block  inline  pointers  records   used  blocks used  runs out of
+      1       15   1KiB     224  extents    15,850  98.9%        98.8%  records and blocks
+
+      Recommended: 1KiB blocks, 256-byte records with 224 bytes inline, extents
+      It holds 15 days. On day 16 it runs out of records and blocks.
+      Records used: 15,676 of 15,850 (98.9%)
+      Blocks used: 18,481 of 18,687 (98.8%)
+
+                                         bytes   share
+      Data                          20,700,000   89.2%
+        in blocks                   18,000,000   77.5%
+        inline                       2,700,000   11.6%
+      Overhead                       2,289,056    9.8%
+        superblock                       1,024    0.0%
+        block bitmap                     3,072    0.0%
+        record bitmap                    2,048    0.0%
+        chain table                          0    0.0%
+        records in use               1,312,156    5.6%
+        unused records                  44,544    0.1%
+        padding between records            512    0.0%
+        folder entries                 448,785    1.9%
+        slack in folders' blocks        44,659    0.1%
+        pointer blocks                       0    0.0%
+        slack in files' blocks         432,000    1.8%
+        past the last usable block         256    0.0%
+      Free                             210,944    0.9%
+      Device                        23,200,000  100.0%
+
+
+      """
+  })
+}
