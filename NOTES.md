@@ -1,10 +1,7 @@
 # Notes
 
 ## Open questions about the spec
-- Should `--round` ever cost a day? The nearest multiple can hold fewer days than the fitted count,
-  which breaks rule 3 and SPEC.md's last promise. The ticket doesn't lift that rule, so for now the
-  fitted count is kept in just those runs. The multiple on its other side isn't tried, though it
-  sometimes holds every day.
+None.
 
 ## Rules that must always hold
 1. For every workload, the use that was predicted is the use that's measured on the built volume.
@@ -37,7 +34,8 @@
 - `--round` takes a winner that came from `fitted` to the nearest multiple, and a half goes up. It's
   done after the comparison, so the candidates and each workload's best alone aren't rounded.
 - If that multiple is 0, can't be formatted or would promise fewer days, the report and the exit code
-  are as they'd be without `--round`, and a line on standard error says why.
+  are as they'd be without `--round`, and a line on standard error says why. The multiple on the
+  other side isn't tried.
 - Rounding keeps the days of any mix. A workload that lasts longer alone may gain or lose some.
 - Several workloads are each named as typed, in the order given. A lone one isn't named, unless it
   can't be read.

@@ -1,6 +1,7 @@
 // These tests run the real main on a simulated machine.
 import runtime
 import server/scenarios { CommandResult, run_command, start_command }
+import ./cost
 
 const lab = "4 folders name 7\n  50 files name 28 size 180\n  1 file name 12 size 20kB\n"
 
@@ -226,6 +227,21 @@ test "the examples in README.md" with scenarios {
     text = run_command(usual, input: example_lab).stdout
     expect text.contains("It holds 602 days. On day 603 it runs out of records.\n")
     expect text.lines().any(line => line.starts_with("Blocks used") and line.contains("(68."))
+  })
+}
+
+test "the limits in README.md" with scenarios {
+  with_tool(() => {
+    in_order = "1000 files name 119 size 20\n1000 files name 55 size 20"
+    promised = forecast_of(workload.parse(in_order), 1_000_000_000)
+    in_turn = workload.parse("1 file name 119 size 20\n1 file name 55 size 20\n".repeat(1000))
+    held = Forecast.of(promised.geometry, cost.of_day(promised.geometry.layout, in_turn))
+    expect (promised.usage.days, held.usage.days) == (3113, 3048)
+
+    (option, days) = each(("", "140,223"), ("--inline 100", "247,857"))
+    small = "100_000 files name 20 size 100"
+    expect run_command("- --device 4TB --no-build {option}", input: small).stdout
+      .contains("It holds {days} days.")
   })
 }
 
