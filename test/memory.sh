@@ -51,6 +51,12 @@ for listed in '' --all; do
   check table table --device 4TB --block-size 4KiB $listed $sweep
 done
 
+# The options' values. A larger stack allows a command line of 6MiB, and not 2MiB.
+if ulimit -S -s 32768 2> /dev/null; then
+  check table --device 2GB --block-size 4KiB --inline 4064 --pointers extents \
+    $(seq -f '--records %.0f' 460000 630000)
+fi
+
 # What was freed after reading, or after a build of another kind.
 { yes "# $(printf '%03000d' 0)" | head -n 9999; echo '15_000 files name 1 size 0'; } > comments
 check comments $one_per_block
