@@ -1,7 +1,9 @@
 # Notes
 
 ## Open questions about the spec
-None.
+- Should a command line of megabytes shrink the models, if it makes at most 10,000 candidates? Over
+  about 70,000 options, nearly all repeated or unusable, can take a run past rule 10's margin. Such
+  runs are meant to have all of `--memory` for each build, so for now those options aren't counted.
 
 ## Rules that must always hold
 1. For every workload, the use that was predicted is the use that's measured on the built volume.
@@ -43,8 +45,10 @@ None.
   `--memory` that the workloads themselves don't hold.
 - What they hold is estimated from their lines, so the same command always gets the same models and
   asks for the same memory. A name that's repeated counts each time.
-- The first 12MiB that they hold come out of the margin. So with up to 10,000 lines in all, each
-  build has all of `--memory`. Candidates take none of it, however many there are.
+- The first 12MiB that they hold come out of the margin. So with up to 10,000 lines in all and
+  10,000 candidates, each build has all of `--memory`.
+- Candidates are dropped before the builds. If there are over 10,000, the options that list them
+  count as held too.
 - A workload that's too large to build gets no heading. Standard error names it and the memory that
   would do, the others are still built, and the exit code is 3.
 - A mismatch gets no heading either. It names its workload and ends the run with 4, even after a 3.

@@ -79,6 +79,10 @@ fn Options.choices(self) -> Choices {
   }
 }
 
+fn Options.choice_count(self) -> Size {
+  @block_size.size + @inline.size + @pointers.size + @records.size
+}
+
 fn given_or<T: Key + Copy>(given: [T], usual: [T]) -> List<T> {
   Set.of(if given.is_empty() { usual } else { given }).keys()
 }
@@ -181,7 +185,7 @@ fn main() -> u8 {
   claim before build_each(_, memory, held) {
     (any cli.read<Options>(_, _, _, _, _) returned given { memory == given.memory.bytes })
       and any read_workloads(_) returned parsed {
-        any scale.memory_held(counted) returned bytes {
+        any scale.memory_held(counted, _, _) returned bytes {
           bytes == held and identical(counted, parsed)
         }
       }
@@ -217,14 +221,15 @@ fn main() -> u8 {
   recommend(recommended.promise, fillings, choices, best.winner.promise.geometry.records)
   if options.no_build { return Exit.done.code }
 
-  // The builds share the memory with the workloads, but needn't with the candidates.
+  // The builds share the memory with the input, but needn't with the candidates.
+  held = scale.memory_held(workloads, options.choice_count(), tried.size)
   _ = take tried
   _ = take best
 
   // Without a limit, the runtime keeps memory that was freed, even if a build can't use it again.
   // The limit only has it give that back, and never stops main.
   tasks.set_process_memory_limit(options.memory.bytes)
-  build_each(fillings, options.memory.bytes, scale.memory_held(workloads))
+  build_each(fillings, options.memory.bytes, held)
 }
 
 spec fn is_rounded_as_asked(shown: Promise, tried: Candidate, asked: Rounding?) -> Bool {

@@ -16,17 +16,22 @@ const bytes_per_workload = 1024
 const bytes_per_shape = 64
 const bytes_per_group = 32
 
-// A run may go over --memory by a tenth and 32MiB. This much of that is for the workloads, which is
-// enough for any 10,000 lines.
-const uncounted_bytes = 12 << 20
+// The command line is kept for the whole run too.
+const bytes_per_option = 448
 
-// An estimate of how much of --memory the workloads keep from every build.
-pub fn memory_held(days: [Workload]) -> Size {
-  bytes = days.sum(day => {
+// A run may go over --memory by a tenth and 32MiB. This much of that is for what's held, which is
+// enough for any 10,000 lines. The options for this many candidates are left to the margin too.
+const uncounted_bytes = 12 << 20
+const uncounted_candidates = 10_000
+
+// An estimate of how much of --memory the workloads and the options keep from every build.
+pub fn memory_held(days: [Workload], options: Size, candidates: Size) -> Size {
+  var bytes = days.sum(day => {
     bytes_per_workload
       + day.shapes.sum(shape => bytes_per_shape + shape.groups.size * bytes_per_group)
   })
 
+  if candidates > uncounted_candidates { bytes += options * bytes_per_option }
   max(bytes - uncounted_bytes, 0)
 }
 

@@ -132,10 +132,11 @@ test "a model in any memory runs out as the winner does" (drawn: Winner, memory:
   }
 }
 
-test "10,000 lines take nothing from a build, however they're divided among workloads" {
+test "10,000 lines and 10,000 candidates take nothing from a build, however they're given" {
   line = each("1 file name 9 size 9\n", "1 folder name 9\n")
   count = each(1, 100, 10_000)
-  expect memory_held(List.filled(count, workload.parse(line.repeat(10_000 / count)))) == 0
+  days = List.filled(count, workload.parse(line.repeat(10_000 / count)))
+  expect memory_held(days, options: 100_000, candidates: 10_000) == 0
 }
 
 test "every kind of line counts as held, in every workload" {
@@ -143,5 +144,12 @@ test "every kind of line counts as held, in every workload" {
     each(("1 file name 9 size 9\n", 32), ("1 folder name 9\n", 96), ("0 folders name 9\n", 64))
   day = workload.parse("1 folder name 9\n" + "  {line}".repeat(1000))
   days = List.filled(500, day)
-  expect 1000 * bytes <= memory_held(days) - memory_held(days[1..]) <= 1000 * bytes + 2000
+  one_more = memory_held(days, 0, 1) - memory_held(days[1..], 0, 1)
+  expect 1000 * bytes <= one_more <= 1000 * bytes + 2000
+}
+
+test "a long list of options counts as held, but its candidates don't" {
+  days = [workload.parse(readings)]
+  expect memory_held(days, options: 10_000, candidates: 2_000_000) == 0
+  expect memory_held(days, options: 100_000, candidates: 10_001) > 30_000_000
 }
