@@ -345,6 +345,7 @@ fn build(winner: Forecast, day: Workload, memory: Size) -> Text {
   }
 
   claim if succeeds { trial.run returned _ }
+  claim before scale.to_fit(full_size, allowed) { full_size == winner and allowed == memory }
 
   model = scale.to_fit(winner, memory)
 
