@@ -20,9 +20,17 @@ folders() {
   }'
 }
 
+# Writes so many workloads of one line in a folder, and prints their paths.
+workloads_in() {
+  mkdir -p $2
+  for n in $(seq $1); do echo '1 file name 1 size 5MB' > $2/$n; done
+  seq -f "$2/%.0f" $1
+}
+
 # Here a record is a block, so a build takes all that it's estimated to, and can hide nothing else.
 one_per_block='--device 4TB --block-size 4KiB --inline 4064 --pointers extents'
 small_records='--device 4TB --block-size 512 --inline 32 --pointers extents'
+one_candidate='--device 110MB --block-size 4KiB --inline 4064 --pointers extents --records 25_002'
 echo '25_000 files name 1 size 0' > records
 
 # The workloads' lines. A list has the most spare room when it's just past a power of two.
@@ -41,8 +49,7 @@ for n in $(seq 20); do cp day day$n; done
 check day?* records $small_records
 check $(yes day | head -n 20) records $small_records
 echo '1 file name 1 size 5MB' > a
-check $(yes a | head -n 80000) records --device 110MB --block-size 4KiB --inline 4064 \
-  --pointers extents --records 25_002
+check $(yes a | head -n 80000) records $one_candidate
 
 # Many candidates, whether or not they're all printed.
 echo '60_000 files name 1 size 0' > table
@@ -51,10 +58,11 @@ for listed in '' --all; do
   check table table --device 4TB --block-size 4KiB $listed $sweep
 done
 
-# The options' values. A larger stack allows a command line of 6MiB, and not 2MiB.
+# The command line. A larger stack allows one of 6MiB, and not 2MiB.
 if ulimit -S -s 32768 2> /dev/null; then
   check table --device 2GB --block-size 4KiB --inline 4064 --pointers extents \
     $(seq -f '--records %.0f' 460000 630000)
+  check $(workloads_in 30000 $(printf %0180d 0)) records $one_candidate
 fi
 
 # What was freed after reading, or after a build of another kind.
