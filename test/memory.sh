@@ -58,11 +58,22 @@ for listed in '' --all; do
   check table table --device 4TB --block-size 4KiB $listed $sweep
 done
 
-# The command line. A larger stack allows one of 6MiB, and not 2MiB.
+# The command line, with many arguments or long ones, whether or not they add lines or candidates.
+# A larger stack allows one of 6MiB, and not 2MiB.
 if ulimit -S -s 32768 2> /dev/null; then
   check table --device 2GB --block-size 4KiB --inline 4064 --pointers extents \
     $(seq -f '--records %.0f' 460000 630000)
   check $(workloads_in 30000 $(printf %0180d 0)) records $one_candidate
+  for depth in 1 2 4 8 30; do
+    folder=$(seq -s / -f %0127.0f $depth)
+    check $(workloads_in $((depth < 4 ? 9999 : 39999 / depth)) $folder) records $one_candidate
+  done
+  for count in 60000 200000; do
+    check records $one_candidate $(yes -- '--inline 4064' | head -n $count)
+  done
+  check records $one_candidate $(yes -- --inline=4064 | head -n 250000)
+  check $(yes a | head -n 9999) records $one_candidate \
+    $(yes -- "--inline $(printf %0100d 4064)" | head -n 45000)
 fi
 
 # What was freed after reading, or after a build of another kind.
