@@ -79,12 +79,19 @@ fn Options.choices(self) -> Choices {
   }
 }
 
-fn Options.choice_count(self) -> Size {
-  @block_size.size + @inline.size + @pointers.size + @records.size
-}
-
 fn given_or<T: Key + Copy>(given: [T], usual: [T]) -> List<T> {
   Set.of(if given.is_empty() { usual } else { given }).keys()
+}
+
+// This leaves out --memory, so that giving what was asked for doesn't change what's needed.
+fn argument_sizes() -> List<Size> {
+  var sizes = List<Size>(), is_memory_value = false
+  for argument in Env.args() {
+    if not (is_memory_value or argument.starts_with("--memory")) { sizes.push(argument.size) }
+    is_memory_value = argument == "--memory"
+  }
+
+  sizes
 }
 
 // A lone workload needs no name to tell it from the others.
@@ -185,7 +192,7 @@ fn main() -> u8 {
   claim before build_each(_, memory, held) {
     (any cli.read<Options>(_, _, _, _, _) returned given { memory == given.memory.bytes })
       and any read_workloads(_) returned parsed {
-        any scale.memory_held(counted, _, _) returned bytes {
+        any scale.memory_held(counted, _) returned bytes {
           bytes == held and identical(counted, parsed)
         }
       }
@@ -222,7 +229,7 @@ fn main() -> u8 {
   if options.no_build { return Exit.done.code }
 
   // The builds share the memory with the input, but needn't with the candidates.
-  held = scale.memory_held(workloads, options.choice_count(), tried.size)
+  held = scale.memory_held(workloads, argument_sizes())
   _ = take tried
   _ = take best
 

@@ -407,6 +407,18 @@ test "a build gets only the memory that isn't held, and asks for both" with scen
   })
 }
 
+fn print_argument_sizes() -> u8 {
+  Console.print("{argument_sizes()}")
+  0
+}
+
+test "the arguments that count as held are the same with any --memory" with scenarios {
+  memory = each("", "--memory 1 ", "--memory 1000MiB ", "--memory=1000MiB ")
+  scenarios.run(print_argument_sizes, autostart: false, () => {
+    expect run_command("lab {memory}--device 40MB").stdout == "[3, 8, 4]\n"
+  })
+}
+
 test "a wrong option exits with 2" with scenarios {
   with_tool(() => {
     for option in ["--block-size 1000", "--inline -1", "--pointers tree", "--records 0"] {

@@ -16,23 +16,24 @@ const bytes_per_workload = 1024
 const bytes_per_shape = 64
 const bytes_per_group = 32
 
-// The command line is kept for the whole run too.
-const bytes_per_option = 448
+// The runtime keeps several copies of each argument for the whole run, and the most of a path.
+const bytes_per_argument = 160
+const bytes_per_argument_byte = 9
 
 // A run may go over --memory by a tenth and 32MiB. This much of that is for what's held, which is
-// enough for any 10,000 lines. The options for this many candidates are left to the margin too.
+// enough for any 10,000 lines. The command line has its own share as well.
 const uncounted_bytes = 12 << 20
-const uncounted_candidates = 10_000
+const uncounted_argument_bytes = 14 << 20
 
-// An estimate of how much of --memory the workloads and the options keep from every build.
-pub fn memory_held(days: [Workload], options: Size, candidates: Size) -> Size {
-  var bytes = days.sum(day => {
+// An estimate of how much of --memory the workloads and the command line keep from every build.
+pub fn memory_held(days: [Workload], argument_sizes: [Size]) -> Size {
+  for_days = days.sum(day => {
     bytes_per_workload
       + day.shapes.sum(shape => bytes_per_shape + shape.groups.size * bytes_per_group)
   })
 
-  if candidates > uncounted_candidates { bytes += options * bytes_per_option }
-  max(bytes - uncounted_bytes, 0)
+  for_arguments = argument_sizes.sum(size => bytes_per_argument + size * bytes_per_argument_byte)
+  max(for_days + max(for_arguments - uncounted_argument_bytes, 0) - uncounted_bytes, 0)
 }
 
 // `needed` is the memory for the smallest model, which holds one day.

@@ -132,11 +132,15 @@ test "a model in any memory runs out as the winner does" (drawn: Winner, memory:
   }
 }
 
+// The sizes of the arguments for this many options like `--records 100000000`.
+fn options(count: Size) -> List<Size> { List.filled(2 * count, Size(9)) }
+
 test "10,000 lines and 10,000 candidates take nothing from a build, however they're given" {
   line = each("1 file name 9 size 9\n", "1 folder name 9\n")
   count = each(1, 100, 10_000)
   days = List.filled(count, workload.parse(line.repeat(10_000 / count)))
-  expect memory_held(days, options: 100_000, candidates: 10_000) == 0
+  paths = List.filled(count, Size(100))
+  expect memory_held(days, paths + options(10_000)) == 0
 }
 
 test "every kind of line counts as held, in every workload" {
@@ -144,12 +148,13 @@ test "every kind of line counts as held, in every workload" {
     each(("1 file name 9 size 9\n", 32), ("1 folder name 9\n", 96), ("0 folders name 9\n", 64))
   day = workload.parse("1 folder name 9\n" + "  {line}".repeat(1000))
   days = List.filled(500, day)
-  one_more = memory_held(days, 0, 1) - memory_held(days[1..], 0, 1)
+  one_more = memory_held(days, []) - memory_held(days[1..], [])
   expect 1000 * bytes <= one_more <= 1000 * bytes + 2000
 }
 
-test "a long list of options counts as held, but its candidates don't" {
+test "a command line counts as held only if its arguments are very many or very long" {
   days = [workload.parse(readings)]
-  expect memory_held(days, options: 10_000, candidates: 2_000_000) == 0
-  expect memory_held(days, options: 100_000, candidates: 10_001) > 30_000_000
+  expect memory_held(days, options(55_000)) == 0
+  expect memory_held(days, options(100_000)) > 20_000_000
+  expect memory_held(days, List.filled(1500, Size(4000))) > 20_000_000
 }
