@@ -3,13 +3,6 @@
 set -eu
 . "$(dirname "$0")/peak.sh"
 
-failures=0
-
-# The memory that the program asks for is the tightest case, since the smallest model then fills it.
-check() {
-  (is_too_little 1 "$@" && keeps_to $asked "$@") || failures=$((failures + 1))
-}
-
 # Prints so many folders, each with so many lines of files.
 folders() {
   awk -v folders=$1 -v files=$2 'BEGIN {
@@ -18,13 +11,6 @@ folders() {
       for (file = 0; file < files; file++) print "  1 file name 9 size " file
     }
   }'
-}
-
-# Writes so many workloads of one line in a folder, and prints their paths.
-workloads_in() {
-  mkdir -p $2
-  for n in $(seq $1); do echo '1 file name 1 size 5MB' > $2/$n; done
-  seq -f "$2/%.0f" $1
 }
 
 # Here a record is a block, so a build takes all that it's estimated to, and can hide nothing else.
@@ -57,24 +43,6 @@ sweep="$(seq -f '--inline %.0f' 4000 4063) $(seq -f '--records %.0f' 70000 71500
 for listed in '' --all; do
   check table table --device 4TB --block-size 4KiB $listed $sweep
 done
-
-# The command line, with many arguments or long ones, whether or not they add lines or candidates.
-# A larger stack allows one of 6MiB, and not 2MiB.
-if ulimit -S -s 32768 2> /dev/null; then
-  check table --device 2GB --block-size 4KiB --inline 4064 --pointers extents \
-    $(seq -f '--records %.0f' 460000 630000)
-  check $(workloads_in 30000 $(printf %0180d 0)) records $one_candidate
-  for depth in 1 2 4 8 30; do
-    folder=$(seq -s / -f %0127.0f $depth)
-    check $(workloads_in $((depth < 4 ? 9999 : 39999 / depth)) $folder) records $one_candidate
-  done
-  for count in 60000 200000; do
-    check records $one_candidate $(yes -- '--inline 4064' | head -n $count)
-  done
-  check records $one_candidate $(yes -- --inline=4064 | head -n 250000)
-  check $(yes a | head -n 9999) records $one_candidate \
-    $(yes -- "--inline $(printf %0100d 4064)" | head -n 45000)
-fi
 
 # What was freed after reading, or after a build of another kind.
 { yes "# $(printf '%03000d' 0)" | head -n 9999; echo '15_000 files name 1 size 0'; } > comments

@@ -15,13 +15,6 @@ measure() {
   peak=$(tail -n 1 usage)
 }
 
-# Sets $compared to what reading and comparing take alone. They're never refused for memory.
-compare() {
-  measure --memory 1 --no-build "$@"
-  [ $code = 0 ] && [ ! -s err ] || fail "comparing exited with $code"
-  compared=$peak
-}
-
 # These two take the MiB of --memory, and then the program's other arguments.
 
 # Expects a day not to fit, and sets $asked to the most MiB that any workload asks for.
@@ -45,4 +38,11 @@ keeps_to() {
   measure --memory ${memory}MiB "$@"
   [ $code = 0 ] && [ ! -s err ] || fail "it exited with $code"
   [ $peak -le $allowed ] || fail "it peaked at ${peak}KiB, with ${allowed}KiB allowed"
+}
+
+failures=0
+
+# The memory that the program asks for is the tightest case, since the smallest model then fills it.
+check() {
+  (is_too_little 1 "$@" && keeps_to $asked "$@") || failures=$((failures + 1))
 }
