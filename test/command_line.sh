@@ -36,4 +36,11 @@ check records $one_candidate $(yes -- --inline=4064 | head -n 250000)
 check $(yes a | head -n 9999) records $one_candidate \
   $(yes -- "--inline $(printf %0100d 4064)" | head -n 45000)
 
+# Short names whose full paths are long.
+deep=$(seq -s / -f %0127.0f 16)
+mkdir -p $deep
+cp records $deep
+cd $deep
+check $(workloads_in 9999 .) records $one_candidate
+
 [ $failures = 0 ]
