@@ -1,9 +1,9 @@
 # Notes
 
 ## Open questions about the spec
-- Is it right that a command line of a megabyte or more can shrink the models, even with at most
+- Is it right that a megabyte or more of options and paths can shrink the models, even with at most
   10,000 lines and 10,000 candidates? Such runs are meant to have all of `--memory` for each build,
-  but the arguments can't be freed, and would break rule 10. For now, rule 10 wins.
+  but those can't be freed, and would break rule 10. For now, rule 10 wins.
 
 ## Rules that must always hold
 1. For every workload, the use that was predicted is the use that's measured on the built volume.
@@ -43,11 +43,12 @@
   can't be read.
 - Workloads are built one at a time, each with the winner's layout and record count, and with all of
   `--memory` that the workloads and the command line don't hold.
-- What they hold is estimated from the lines and the arguments, so the same command always gets the
-  same models and asks for the same memory. A name that's repeated counts each time.
+- What they hold is estimated from the lines, the arguments and the workloads' full paths, so the
+  same command on the same files gets the same models and asks for the same memory. A name that's
+  repeated counts each time.
 - The first 14MiB of the command line, and 12MiB of the rest that's held, come out of the margin. So
-  each build has all of `--memory` with 10,000 lines in all, 10,000 options and paths of 100 bytes,
-  or with a short workload and 55,000 options.
+  each build has all of `--memory` with 10,000 lines in all, 10,000 options and full paths of 100
+  bytes, or with a short workload and 60,000 options.
 - Candidates are dropped before the builds, and take nothing from them.
 - A workload that's too large to build gets no heading. Standard error names it and the memory that
   would do, the others are still built, and the exit code is 3.

@@ -28,7 +28,7 @@ type WorkloadFiles = List<cli.FileOrDash> where it.size > 0
 // repeated, repeat it to compare several values, or leave it out to compare the usual ones.
 // Give several workloads, as in `advisor lab.txt fast.txt --device 4TB`, to find the one format
 // that's sure to hold the most days of any mix of them. Only one of them can be -.
-// --memory covers each build together with the workloads that were read.
+// --memory covers each build together with the workloads that were read and the command line.
 // Reading and comparing aren't limited by it.
 data Options {
   workloads: WorkloadFiles,
@@ -92,6 +92,13 @@ fn argument_sizes() -> List<Size> {
   }
 
   sizes
+}
+
+// Standard input has no full path. If there's none to be found, as for a pipe, the name stands in.
+fn full_path_size(file: cli.FileOrDash) -> Int {
+  path = file.path() else return 0
+  full_path = io.real_path(path) catch _ { return file.text().size }
+  full_path.size
 }
 
 // A lone workload needs no name to tell it from the others.
@@ -192,7 +199,7 @@ fn main() -> u8 {
   claim before build_each(_, memory, held) {
     (any cli.read<Options>(_, _, _, _, _) returned given { memory == given.memory.bytes })
       and any read_workloads(_) returned parsed {
-        any scale.memory_held(counted, _) returned bytes {
+        any scale.memory_held(counted, _, _) returned bytes {
           bytes == held and identical(counted, parsed)
         }
       }
@@ -200,6 +207,10 @@ fn main() -> u8 {
 
   options = cli.read<Options>("advisor", reject_repeats: true) catch e { return cli.report(e) }
   workloads = read_workloads(options.workloads) catch e { return complain(:bad_input, e.message) }
+
+  // This takes some memory itself, so it's done before there are candidates to add to.
+  held = scale.memory_held(workloads, argument_sizes(), options.workloads.sum(full_path_size))
+
   choices = options.choices()
   tried = advice.try_all(choices, workloads, options.device.bytes)
   best = Advice.of(tried) else return complain(
@@ -229,7 +240,6 @@ fn main() -> u8 {
   if options.no_build { return Exit.done.code }
 
   // The builds share the memory with the input, but needn't with the candidates.
-  held = scale.memory_held(workloads, argument_sizes())
   _ = take tried
   _ = take best
 

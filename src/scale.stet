@@ -16,9 +16,10 @@ const bytes_per_workload = 1024
 const bytes_per_shape = 64
 const bytes_per_group = 32
 
-// The runtime keeps several copies of each argument for the whole run, and the most of a path.
+// For the whole run, the runtime keeps copies of each argument, and of each workload's full path.
 const bytes_per_argument = 160
-const bytes_per_argument_byte = 9
+const bytes_per_argument_byte = 6
+const bytes_per_path_byte = 3
 
 // A run may go over --memory by a tenth and 32MiB. This much of that is for what's held, which is
 // enough for any 10,000 lines. The command line has its own share as well.
@@ -26,13 +27,14 @@ const uncounted_bytes = 12 << 20
 const uncounted_argument_bytes = 14 << 20
 
 // An estimate of how much of --memory the workloads and the command line keep from every build.
-pub fn memory_held(days: [Workload], argument_sizes: [Size]) -> Size {
+pub fn memory_held(days: [Workload], argument_sizes: [Size], path_bytes: Size) -> Size {
   for_days = days.sum(day => {
     bytes_per_workload
       + day.shapes.sum(shape => bytes_per_shape + shape.groups.size * bytes_per_group)
   })
 
   for_arguments = argument_sizes.sum(size => bytes_per_argument + size * bytes_per_argument_byte)
+    + path_bytes * bytes_per_path_byte
   max(for_days + max(for_arguments - uncounted_argument_bytes, 0) - uncounted_bytes, 0)
 }
 

@@ -139,8 +139,8 @@ test "10,000 lines and 10,000 candidates take nothing from a build, however they
   line = each("1 file name 9 size 9\n", "1 folder name 9\n")
   count = each(1, 100, 10_000)
   days = List.filled(count, workload.parse(line.repeat(10_000 / count)))
-  paths = List.filled(count, Size(100))
-  expect memory_held(days, paths + options(10_000)) == 0
+  names = List.filled(count, Size(100))
+  expect memory_held(days, names + options(10_000), path_bytes: count * 100) == 0
 }
 
 test "every kind of line counts as held, in every workload" {
@@ -148,13 +148,20 @@ test "every kind of line counts as held, in every workload" {
     each(("1 file name 9 size 9\n", 32), ("1 folder name 9\n", 96), ("0 folders name 9\n", 64))
   day = workload.parse("1 folder name 9\n" + "  {line}".repeat(1000))
   days = List.filled(500, day)
-  one_more = memory_held(days, []) - memory_held(days[1..], [])
+  one_more = memory_held(days, [], 0) - memory_held(days[1..], [], 0)
   expect 1000 * bytes <= one_more <= 1000 * bytes + 2000
 }
 
-test "a command line counts as held only if its arguments are very many or very long" {
-  days = [workload.parse(readings)]
-  expect memory_held(days, options(55_000)) == 0
-  expect memory_held(days, options(100_000)) > 20_000_000
-  expect memory_held(days, List.filled(1500, Size(4000))) > 20_000_000
+test "60,000 options take nothing from the build of a short workload" {
+  expect memory_held([workload.parse(readings)], options(60_000), 0) == 0
+}
+
+test "a longer command line counts for what it was measured to take, beyond the margin's share" {
+  (sizes, path_bytes, measured) = each(
+    (options(100_000), 0, 40_000_000),
+    (List.filled(1500, Size(3770)), 1500 * 3770, 48_000_000),
+    (List.filled(9999, Size(4)), 9999 * 2060, 53_000_000),
+  )
+  held = memory_held([workload.parse(readings)], sizes, path_bytes)
+  expect held >= measured - (26 << 20)
 }
