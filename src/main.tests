@@ -280,6 +280,8 @@ test "the report says so if a model can't run out as the winner does" with scena
       "one more day ran out of records.\n"
         + "The full size runs out of pointers instead, which this model doesn't show.\n"
     )
+    expect run_command("{command} --records fitted", input: "1 file name 1 size 0")
+      == CommandResult { stdout: whole_report("model_unlike_winner.txt") }
   })
 }
 
@@ -777,5 +779,83 @@ test "the whole report when a count can't be rounded" with scenarios {
       stderr: "advisor: the record count wasn't rounded: the nearest multiple, 15,000, "
         + "wouldn't hold 15 days\n",
     }
+  })
+}
+
+test "--all and --no-build can be given twice" with scenarios {
+  with_tool(() => {
+    once = "day.txt --device 23200000 --block-size 512 --block-size 1024 --inline 0 --inline 224 "
+      + "--pointers extents --pointers chain --records fitted --records 1/4096 --all --no-build"
+    result = run_command("{once} --all --no-build")
+    expect result == run_command(once)
+    expect result == CommandResult { stdout: whole_report("flags_given_twice.txt") }
+  })
+}
+
+test "a workload can mix line ends, tabs, comments, empty bins and units" with scenarios {
+  with_tool(() => {
+    result = run_command(
+      "- --device 40MiB --block-size 8KiB --inline 200 --pointers chain --records fitted",
+      input: "\u{feff}# One day\r\n3 folders name 7  # instruments\r\t1_200 files name 28 size 180B\r\n"
+        + "\t0 files name 9 size 1PiB\n\n\t2 folder name 4\r\t\t1 file name 9 size 20KiB\r\n"
+        + "2 files name 12 size 1mb",
+    )
+    expect result.stdout.starts_with("Each day: 3,608 files, 10 folders, 2,770,880 bytes\n")
+    expect result == CommandResult { stdout: whole_report("every_spelling.txt") }
+  })
+}
+
+test "the part of a device that's beyond 32-bit pointers is overhead" with scenarios {
+  with_tool(() => {
+    result = run_command(
+      "- --device 4000000000000 --block-size 512 --inline 0 --pointers indirect --pointers chain "
+        + "--records fitted --no-build",
+      input: "100 files name 16 size 30000000\n",
+    )
+    expect bytes_of(result.stdout, "  past the last usable block")
+      == 4_000_000_000_000 - (512 << 32)
+    expect result == CommandResult { stdout: whole_report("past_the_pointers.txt") }
+  })
+}
+
+test "a day that's too large for the usual memory is compared, and asks for more" with scenarios {
+  with_tool(() => {
+    expect run_command(
+      "- --device 4000000000000 --block-size 512 --inline 224 --pointers extents --records fitted",
+      input: "5000000 files name 20 size 180\n",
+    )
+      == CommandResult {
+        exit_code: 3,
+        stdout: whole_report("day_too_large.txt"),
+        stderr: "advisor: the winner wasn't built: that takes --memory 1703MiB\n",
+      }
+  })
+}
+
+test "a record that fits no block exits with 1, and nothing is printed" with scenarios {
+  with_tool(() => {
+    expect run_command("day.txt --device 1GB --block-size 512 --inline 481") == CommandResult {
+      exit_code: 1,
+      stderr: "advisor: no candidate can be formatted: a record has to fit in a block, "
+        + "and the tables on the device\n",
+    }
+  })
+}
+
+test "a line that's level with no earlier one exits with 2" with scenarios {
+  with_tool(() => {
+    text = "4 folders name 6\n    250 files name 20 size 180\n  10 files name 12 size 30000\n"
+    expect run_command("- --device 1GB", input: text) == CommandResult {
+      exit_code: 2,
+      stderr: "advisor: line 3: a line must be level with an earlier one, "
+        + "or indented under a line of folders\n",
+    }
+  })
+}
+
+test "a size with a point exits with 2" with scenarios {
+  with_tool(() => {
+    result = run_command("day.txt --device 1.5TB")
+    expect result.exit_code == 2 and result.stdout == "" and result.stderr.contains("--device")
   })
 }
