@@ -1,7 +1,5 @@
-import ./workload as workloads
-
 fn advise(text: Str, device_size: Size, choices: Choices = Choices {}) -> Advice? {
-  Advice.of(try_all(choices, [workloads.parse(text)], device_size))
+  Advice.of(try_all(choices, [workload.parse(text)], device_size))
 }
 
 test "every combination whose record fits its block is tried" {
@@ -18,7 +16,7 @@ test "just the combinations that can be formatted are tried, in order" {
     record_rules: [:exactly(4), :exactly(1000), :one_per(16_384)],
   }
 
-  tried = try_all(choices, [workloads.parse("1 file name 1 size 1")], 16_384).map(candidate => {
+  tried = try_all(choices, [workload.parse("1 file name 1 size 1")], 16_384).map(candidate => {
     layout = candidate.layout()
     "{layout.block_size} {layout.inline_size} {layout.scheme.name} {candidate.rule}"
   })
@@ -94,7 +92,7 @@ test "the winner holds the most days" (count: u32, size: u32, device_size: Size)
 
 test "the most files of one workload and the most bytes of another don't overflow" {
   texts = ["{(1 << 50) - 1} files name 255 size 64", "1 file name 1 size 64PiB"]
-  tried = try_all(Choices {}, texts.map(text => workloads.parse(text)), 1 << 56)
+  tried = try_all(Choices {}, texts.map(text => workload.parse(text)), 1 << 56)
   expect Advice.of(tried)?.winner.days() == 0
 }
 
@@ -108,7 +106,7 @@ test "no count of records holds more days of both workloads than the fitted one"
   both = [
     "{small_files % 8 + 1} files name 5 size 40",
     "1 file name 9 size {large_size % 4000}",
-  ].map(text => workloads.parse(text))
+  ].map(text => workload.parse(text))
   device_size = (Int(blocks) + 5) * 512
   var record_rules = List.filled_by(device_size / 64, index => RecordRule.exactly(index + 1))
   record_rules.insert(0, :fitted)
@@ -134,7 +132,7 @@ fn winner_by(rule: RecordRule, texts: [Text], device_size: Size) -> Candidate {
     record_rules: [rule],
   }
 
-  tried = try_all(choices, texts.map(text => workloads.parse(text)), device_size)
+  tried = try_all(choices, texts.map(text => workload.parse(text)), device_size)
   Advice.of(tried)?.winner else panic("the device is large enough")
 }
 

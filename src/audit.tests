@@ -1,6 +1,6 @@
 import ./cost
 import ./forecast { Forecast }
-import ./geometry as geometries { Geometry, Layout, Scheme }
+import ./geometry { Geometry, Layout, Scheme }
 import ./volume
 import ./workload
 

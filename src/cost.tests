@@ -1,5 +1,4 @@
 import ./geometry { Scheme }
-import ./workload as workloads
 
 // With no inline capacity, a body has 5 direct pointers or 2 extents. A block has 128 or 42.
 fn small(scheme: Scheme, inline_size: Size = 0) -> Layout {
@@ -7,7 +6,7 @@ fn small(scheme: Scheme, inline_size: Size = 0) -> Layout {
 }
 
 test "a day, worked by hand" {
-  day = workloads.parse("""
+  day = workload.parse("""
     2 folders name 1
       30 files name 11 size 96
       1 file name 11 size 3000
@@ -59,7 +58,7 @@ test "packing a group at once is like packing its entries one by one" (groups: [
 test "the largest days don't overflow" {
   layout = Layout { block_size: each(512, 1 << 20), inline_size: 0, scheme: each(Scheme.all) }
   most = (1 << 50) - 1
-  expect of_day(layout, workloads.parse("{most} files name 255 size 64")).cost.file_blocks == most
-  expect of_day(layout, workloads.parse("1 file name 1 size 64PiB")).cost.is_out_of_reach
+  expect of_day(layout, workload.parse("{most} files name 255 size 64")).cost.file_blocks == most
+  expect of_day(layout, workload.parse("1 file name 1 size 64PiB")).cost.is_out_of_reach
     == (layout.scheme is :indirect and layout.block_size == 512)
 }

@@ -1,4 +1,4 @@
-import ./geometry as geometries { Layout, RecordCount, Scheme }
+import ./geometry { Layout, RecordCount, Scheme }
 import ./workload
 
 fn forecast(

@@ -1,9 +1,9 @@
 import random
 import ./audit
 import ./forecast { Forecast }
-import ./geometry as geometries { RecordCount, Scheme }
+import ./geometry { RecordCount, Scheme }
 import ./volume
-import ./workload as descriptions { NameSize }
+import ./workload { NameSize }
 
 fn promised(
   workloads: [Workload],
@@ -17,9 +17,8 @@ fn promised(
 
 test "one workload can take the records, and another the blocks" {
   // A day of the first takes 201 records and 5 blocks, and one of the second 4 and 60.
-  workloads = ["200 files name 12 size 90", "3 files name 12 size 20000"].map(
-    text => descriptions.parse(text)
-  )
+  workloads =
+    ["200 files name 12 size 90", "3 files name 12 size 20000"].map(text => workload.parse(text))
   layout = Layout { block_size: 1024, inline_size: 96, scheme: :extents }
   result = promised(workloads, layout, 300_000, 681)
   expect (result.days, result.records_used, result.blocks_used) == (3, 1 + 3 * 201, 3 * 60)
@@ -28,8 +27,8 @@ test "one workload can take the records, and another the blocks" {
 
 test "a file that's too long means no days, though its workload takes the most of nothing" {
   var workloads =
-    ["9 files name 1 size 1GB", "1 file name 1 size 0"].map(text => descriptions.parse(text))
-  workloads.insert(each(0..3), descriptions.parse("1 file name 1 size 2GB"))
+    ["9 files name 1 size 1GB", "1 file name 1 size 0"].map(text => workload.parse(text))
+  workloads.insert(each(0..3), workload.parse("1 file name 1 size 2GB"))
   layout = Layout { block_size: 512, inline_size: 0, scheme: :indirect }
   result = promised(workloads, layout, 1 << 40, 1000)
   expect result.days == 0 and result.shortages() == [:reach]
@@ -40,7 +39,7 @@ type DrawnDays = List<DrawnDay> where 1 <= it.size <= 4
 data Drawn { days: DrawnDays, inline_size: u8, scheme: Scheme, blocks: u8, records: u8 }
 
 fn Drawn.workloads(self) -> List<Workload> {
-  @days.map(day => descriptions.parse("""
+  @days.map(day => workload.parse("""
     1 file name 9 size {day.large_size % 9000}
     {day.folders % 3} folders name 4
       {day.small_files % 6} files name {day.name_size} size 40

@@ -1,5 +1,5 @@
 import ./forecast { Forecast }
-import ./geometry as geometries { Layout, Scheme }
+import ./geometry { Layout, Scheme }
 import ./workload
 
 test "a rule reads back as it was written" (rule: RecordRule) {

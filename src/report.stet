@@ -2,7 +2,7 @@
 import unicode { Align }
 import ./advice { Candidate, Choices }
 import ./forecast { Forecast, Resource }
-import ./geometry as geometries { RecordCount }
+import ./geometry { RecordCount }
 import ./promise { Promise }
 import ./record_rule { Rounding }
 import ./space { Space, Usage }

@@ -1,5 +1,4 @@
 import ./advice { Advice }
-import ./workload as workloads
 
 test percent {
   0, 7                                      => "0.0%"
@@ -100,7 +99,7 @@ fn tried_with(
   device_size: u32,
 ) -> List<Candidate> {
   text = "{small_files} files name 20 size 700\n1 file name 9 size {large_size % 3_000_000}"
-  advice.try_all(choices, [workloads.parse(text)], device_size)
+  advice.try_all(choices, [workload.parse(text)], device_size)
 }
 
 test "each choice's row is the winner of a run that has only that choice" (

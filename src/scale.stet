@@ -4,7 +4,7 @@ import ./cost { Day }
 import ./forecast { Forecast, Resource, fits, needs_after, runs_out }
 import ./geometry { Geometry }
 import ./needs
-import ./workload as workloads { Workload }
+import ./workload { Workload }
 
 // What the disk spends on finding a block that it keeps, and the audit on queuing a record.
 const bytes_per_kept_block = 96

@@ -1,7 +1,6 @@
-import ./geometry as geometries { Layout, Scheme }
+import ./geometry { Layout, Scheme }
 import ./record_rule { RecordRule }
 import ./volume
-import ./workload
 
 const readings = "3 folders name 2\n  100 files name 20 size 180\n  1 file name 9 size 90kB"
 

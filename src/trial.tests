@@ -1,16 +1,16 @@
 import ./cost
 import ./geometry { Geometry, Layout, Scheme }
 import ./record_rule { RecordRule }
-import ./workload as workloads { NameSize }
+import ./workload { NameSize }
 
 fn forecast_of(text: Str, layout: Layout, device_size: Size, rule: RecordRule) -> Forecast? {
-  day = cost.of_day(layout, workloads.parse(text))
+  day = cost.of_day(layout, workload.parse(text))
   Forecast.of(try rule.geometry(device_size, day.demand()), day)
 }
 
 fn built(text: Str, layout: Layout, device_size: Size, rule: RecordRule) -> Trial {
   forecast = forecast_of(text, layout, device_size, rule) else panic("it can be formatted")
-  run(forecast, workloads.parse(text))
+  run(forecast, workload.parse(text))
 }
 
 fn small(scheme: Scheme, inline_size: Size = 0) -> Layout {
@@ -70,7 +70,7 @@ test "what's named as running out is what one more day takes too much of, on a l
   larger = Geometry.of(layout, 1_000_000, 100) else panic("it can be formatted")
   var roomy = volume.format(larger), taken = List<Usage>()
   for _ in 0..10 {
-    roomy.add_day(workloads.parse(text))
+    roomy.add_day(workload.parse(text))
     taken.push(audit.measure(roomy.disk).usage)
   }
 
@@ -145,16 +145,16 @@ test "deep folders need no stack" {
 test "a forecast for another workload doesn't pass" {
   forecast = forecast_of("2 files name 9 size 900", small(:extents), 100_000, :exactly(10))
     else panic("it can be formatted")
-  expect run(forecast, workloads.parse("2 files name 9 size 900")) succeeds
-  expect run(forecast, workloads.parse("2 files name 9 size 901")) fails :usage(_, _)
-  expect run(forecast, workloads.parse("2 files name 8 size 900")) fails :usage(_, _)
-  expect run(forecast, workloads.parse("3 files name 9 size 900")) fails :ran_out(3, :records)
+  expect run(forecast, workload.parse("2 files name 9 size 900")) succeeds
+  expect run(forecast, workload.parse("2 files name 9 size 901")) fails :usage(_, _)
+  expect run(forecast, workload.parse("2 files name 8 size 900")) fails :usage(_, _)
+  expect run(forecast, workload.parse("3 files name 9 size 900")) fails :ran_out(3, :records)
 }
 
 test "a mismatch shows both sets of figures" {
   forecast = forecast_of("1 file name 9 size 900", small(:extents), 100_000, :exactly(3))
     else panic("it can be formatted")
-  _ = run(forecast, workloads.parse("1 file name 9 size 901")) catch e {
+  _ = run(forecast, workload.parse("1 file name 9 size 901")) catch e {
     expect "{e}".contains("data_in_blocks: 900") and "{e}".contains("data_in_blocks: 901")
     return
   }
@@ -166,8 +166,8 @@ test "a forecast that promises too few days, or the wrong shortage, doesn't pass
   forecast = forecast_of("9 files name 1 size 0", small(:extents), 100_000, :exactly(5))
     else panic("it can be formatted")
   expect forecast.usage.days == 0
-  expect run(forecast, workloads.parse("1 file name 1 size 0")) fails :extra_day
-  expect run(forecast, workloads.parse("1 file name 1 size 1MB")) fails :wrong_shortage(:blocks)
+  expect run(forecast, workload.parse("1 file name 1 size 0")) fails :extra_day
+  expect run(forecast, workload.parse("1 file name 1 size 1MB")) fails :wrong_shortage(:blocks)
 }
 
 // Two days fit. The root is record 0, the first day 1, and its files 2 and 3.
@@ -177,13 +177,13 @@ fn two_days() -> (Forecast, Disk) {
   forecast =
     forecast_of(two_files, small(:extents), 100_000, :exactly(8)) else panic("it can be formatted")
   var filled = volume.format(forecast.geometry)
-  for _ in 0..2 { filled.add_day(workloads.parse(two_files)) }
+  for _ in 0..2 { filled.add_day(workload.parse(two_files)) }
   (forecast, filled.disk)
 }
 
 test "a volume that's as forecast doesn't pass unless it has the workload's files" {
   (forecast, disk) = two_days()
-  expect check(disk, forecast, workloads.parse(two_files)) == forecast.usage
+  expect check(disk, forecast, workload.parse(two_files)) == forecast.usage
 
   // Each of these differs in just one of its files, its records and its bytes.
   other = each(
@@ -191,14 +191,14 @@ test "a volume that's as forecast doesn't pass unless it has the workload's file
     "{two_files}\n1 folder name 9",
     "1 file name 9 size 900\n1 file name 9 size 1",
   )
-  expect check(disk, forecast, workloads.parse(other)) fails :contents
+  expect check(disk, forecast, workload.parse(other)) fails :contents
 }
 
 test "a damaged volume doesn't pass" {
   (forecast, sound) = two_days()
   var disk = copy sound
   disk.set_bits(1, 100, 1)
-  expect check(disk, forecast, workloads.parse(two_files)) fails :damaged(:block_bitmap)
+  expect check(disk, forecast, workload.parse(two_files)) fails :damaged(:block_bitmap)
 }
 
 test "each mismatch says what went wrong" {

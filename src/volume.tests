@@ -1,5 +1,4 @@
-import ./geometry as geometries { Layout, RecordCount, Scheme }
-import ./workload as workloads
+import ./geometry { Layout, RecordCount, Scheme }
 
 // A record is 64 bytes, and holds 32 of them inline.
 fn formatted(scheme: Scheme, blocks: Size, records: RecordCount = 8) -> Volume {
@@ -10,7 +9,7 @@ fn formatted(scheme: Scheme, blocks: Size, records: RecordCount = 8) -> Volume {
 // Returns a volume with one day of one file. The root is record 0, the day 1 and the file 2.
 fn with_file(scheme: Scheme, file_blocks: Size) -> Volume {
   var volume = formatted(scheme, file_blocks + 100)
-  volume.add_day(workloads.parse("1 file name 3 size {file_blocks * 512}"))
+  volume.add_day(workload.parse("1 file name 3 size {file_blocks * 512}"))
   volume
 }
 
@@ -29,7 +28,7 @@ test "a small folder is inline, and the bitmaps mark what's used" {
 
 test "a folder moves to a block when it outgrows its record" {
   var volume = formatted(:indirect, 10)
-  for _ in 0..2 { volume.add_day(workloads.parse("1 file name 3 size 0")) }
+  for _ in 0..2 { volume.add_day(workload.parse("1 file name 3 size 0")) }
   expect words(volume.body_of(0)) == [4, 0, 0, 0, 0, 0, 0, 0]
   expect volume.disk.block(4)[..2] == [10, 1] and volume.disk.block(4)[19..21] == [10, 3]
 }
@@ -56,7 +55,7 @@ test "a chain links each block to the next" {
 }
 
 test "a full volume says what it lacks" {
-  day = workloads.parse("1 file name 3 size 1024")
+  day = workload.parse("1 file name 3 size 1024")
   expect formatted(:extents, 6, records: 3).add_day(day) succeeds
   expect formatted(:extents, 5, records: 3).add_day(day) fails :blocks
   expect formatted(:extents, 6, records: 2).add_day(day) fails :records
