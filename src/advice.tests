@@ -1,3 +1,5 @@
+import ./samples { day_txt }
+
 fn advise(text: Str, device_size: Size, choices: Choices = Choices {}) -> Advice? {
   Advice.of(try_all(choices, [workload.parse(text)], device_size))
 }
@@ -136,11 +138,9 @@ fn winner_by(rule: RecordRule, texts: [Text], device_size: Size) -> Candidate {
   Advice.of(tried)?.winner else panic("the device is large enough")
 }
 
-// A day takes 1,045 records, so with the root, 15 days take 15,676.
-const sample_day = "4 folders name 6\n  250 files name 20 size 180\n  10 files name 12 size 30000"
-
+// With the root, 15 days take 15,676 records.
 test "a fitted count is rounded unless that costs a day or can't be formatted" {
-  fitted = winner_by(:fitted, [sample_day], 23_200_000)
+  fitted = winner_by(:fitted, [day_txt], 23_200_000)
   expect (fitted.promise.geometry.records, fitted.days()) == (15_850, 15)
 
   records_by: List<(RecordCount, Int?)> = [
@@ -164,7 +164,7 @@ test "a count isn't rounded up to more than the device can be formatted with" {
 }
 
 test "a number or a ratio keeps its count" {
-  winner = winner_by(each(RecordRule.exactly(15_850), :one_per(1500)), [sample_day], 23_200_000)
+  winner = winner_by(each(RecordRule.exactly(15_850), :one_per(1500)), [day_txt], 23_200_000)
   expect winner.rounded(Rounding { step: each(100, 100_000) }) == winner
 }
 

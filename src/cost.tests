@@ -1,9 +1,5 @@
 import ./geometry { Scheme }
-
-// With no inline capacity, a body has 5 direct pointers or 2 extents. A block has 128 or 42.
-fn small(scheme: Scheme, inline_size: Size = 0) -> Layout {
-  Layout { block_size: 512, inline_size, scheme }
-}
+import ./samples { small_layout }
 
 test "a day, worked by hand" {
   day = workload.parse("""
@@ -11,7 +7,7 @@ test "a day, worked by hand" {
       30 files name 11 size 96
       1 file name 11 size 3000
     """)
-  expect of_day(small(:indirect, 96), day).cost == Cost {
+  expect of_day(small_layout(:indirect, 96), day).cost == Cost {
     records: 1 + 2 + 62,
     file_blocks: 2 * 6,
     folder_blocks: 2 * 2,
@@ -21,12 +17,12 @@ test "a day, worked by hand" {
     entry_bytes_inline: 2 * 10,
   }
 
-  expect of_day(small(:indirect, 95), day).cost.file_blocks == 2 * 6 + 60
-  expect of_day(small(:indirect), day).cost.pointer_blocks == 2
+  expect of_day(small_layout(:indirect, 95), day).cost.file_blocks == 2 * 6 + 60
+  expect of_day(small_layout(:indirect), day).cost.pointer_blocks == 2
 }
 
 test "indirect blocks, at the edge of each level" {
-  layout = small(:indirect)
+  layout = small_layout(:indirect)
   single = 5 + 128
   double = single + 128 * 128
   triple = double + 128 * 128 * 128
@@ -38,14 +34,14 @@ test "indirect blocks, at the edge of each level" {
 }
 
 test "extent blocks, at the edge of each level" {
-  expect [2, 3, 42, 43, 84, 85].map(n => extent_tree_blocks(small(:extents), n))
+  expect [2, 3, 42, 43, 84, 85].map(n => extent_tree_blocks(small_layout(:extents), n))
     == [0, 1, 1, 2, 2, 4]
 }
 
 test "packing a group at once is like packing its entries one by one" (groups: [(u8, NameSize)]) {
   var entries = Entries {}, blocks: List<Int> = []
   for (count, name_size) in groups {
-    entries.add(small(:chain), count, name_size)
+    entries.add(small_layout(:chain), count, name_size)
     for _ in 0..count {
       if blocks.last() is not some(used) or used + 9 + name_size > 512 { blocks.push(0) }
       blocks[blocks.size - 1] += 9 + name_size

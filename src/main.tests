@@ -2,6 +2,7 @@
 import runtime
 import server/scenarios { CommandResult, run_command, start_command }
 import ./cost
+import ./samples { day_txt, forecast_of, small_layout }
 
 const lab = "4 folders name 7\n  50 files name 28 size 180\n  1 file name 12 size 20kB\n"
 
@@ -14,7 +15,7 @@ fn with_tool(scene: fn()) {
     ("large.txt", "3 files name 12 size 20000\n"),
     ("many.txt", "50000 files name 12 size 90\n"),
     ("few.txt", "500 files name 12 size 20000\n"),
-    ("day.txt", "4 folders name 6\n  250 files name 20 size 180\n  10 files name 12 size 30000\n"),
+    ("day.txt", day_txt),
     ("busy.txt", "4 folders name 6\n  400 files name 20 size 180\n  6 files name 12 size 30000\n"),
     ("typo.txt", "3 files name 12 size 20000\n1 file name 256 size 1\n"),
     ("día libre", ""),
@@ -201,8 +202,10 @@ test "the examples in README.md" with scenarios {
 
 test "the limits in README.md" with scenarios {
   with_tool(() => {
-    in_order = "1000 files name 119 size 20\n1000 files name 55 size 20"
-    promised = forecast_of(workload.parse(in_order), 1_000_000_000)
+    in_order = workload.parse("1000 files name 119 size 20\n1000 files name 55 size 20")
+    tried = advice.try_all(Choices {}, [in_order], 1_000_000_000)
+    best = Advice.of(tried) else panic("there are candidates")
+    promised = best.winner.filled_with(in_order)
     in_turn = workload.parse("1 file name 119 size 20\n1 file name 55 size 20\n".repeat(1000))
     held = Forecast.of(promised.geometry, cost.of_day(promised.geometry.layout, in_turn))
     expect (promised.usage.days, held.usage.days) == (3113, 3048)
@@ -318,15 +321,11 @@ test "a winner is built if a day fits in memory, however large its device is" wi
   })
 }
 
-fn forecast_of(day: Workload, device_size: Size) -> Forecast {
-  best =
-    Advice.of(advice.try_all(Choices {}, [day], device_size)) else panic("there are candidates")
-  best.winner.filled_with(day)
-}
+const layout = small_layout(:extents, 224)
 
 // No input can cause a mismatch, so these build a forecast that's for another workload.
 test "a volume that isn't as forecast exits with 4, and isn't said to be built" with scenarios {
-  wrong = forecast_of(workload.parse("1 file name 9 size 900"), 100_000)
+  wrong = forecast_of("1 file name 9 size 900", layout, 100_000)
   day = workload.parse(lab)
   scenarios.run(
     () => build_each([Filling { name: none, workload: day, forecast: wrong }], 1 << 30, held: 0),
@@ -342,11 +341,17 @@ test "a volume that isn't as forecast exits with 4, and isn't said to be built" 
 }
 
 test "a mismatch names its workload and exits with 4, even after a 3" with scenarios {
-  one = workload.parse("1 file name 9 size 900")
-  many = workload.parse("1_000_000 files name 9 size 0")
+  (one_file, many_files) = ("1 file name 9 size 900", "1_000_000 files name 9 size 0")
+  one = workload.parse(one_file)
+  many = workload.parse(many_files)
   day = workload.parse(lab)
-  too_large = Filling { name: "many", workload: many, forecast: forecast_of(many, 1 << 30) }
-  sound = Filling { name: "one", workload: one, forecast: forecast_of(one, 100_000) }
+  too_large = Filling {
+    name: "many",
+    workload: many,
+    forecast: forecast_of(many_files, layout, 1 << 30),
+  }
+
+  sound = Filling { name: "one", workload: one, forecast: forecast_of(one_file, layout, 100_000) }
   wrong = Filling { name: "lab", workload: day, forecast: sound.forecast }
   scenarios.run(
     () => build_each([too_large, sound, wrong, too_large], 1 << 20, held: 0),
@@ -365,7 +370,7 @@ test "a mismatch names its workload and exits with 4, even after a 3" with scena
 
 test "a build gets only the memory that isn't held, and asks for both" with scenarios {
   day = workload.parse(lab)
-  filling = Filling { name: none, workload: day, forecast: forecast_of(day, 4_000_000) }
+  filling = Filling { name: none, workload: day, forecast: forecast_of(lab, layout, 4_000_000) }
   (memory, code, expected) = each(
     (0, 3, "advisor: the winner wasn't built: that takes --memory 101MiB\n"),
     (100 << 20, 3, "advisor: the winner wasn't built: that takes --memory 101MiB\n"),

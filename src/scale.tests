@@ -1,23 +1,19 @@
 import ./geometry { Layout, Scheme }
 import ./record_rule { RecordRule }
+import ./samples { forecast_of, small_layout }
 import ./volume
 
 const readings = "3 folders name 2\n  100 files name 20 size 180\n  1 file name 9 size 90kB"
-
-fn forecast_of(text: Str, device_size: Size, scheme: Scheme = :extents) -> Forecast {
-  layout = Layout { block_size: 512, inline_size: 224, scheme }
-  day = cost.of_day(layout, workload.parse(text))
-  Forecast.of(RecordRule.fitted.geometry(device_size, day.demand()) else panic("it fits"), day)
-}
+const extents = small_layout(:extents, 224)
 
 test "a volume that fits in memory is built at full size" {
-  full_size = forecast_of(readings, 1 << 30)
+  full_size = forecast_of(readings, extents, 1 << 30)
   expect to_fit(full_size, memory_needed(full_size)) == full_size
   expect to_fit(full_size, memory_needed(full_size) - 1).geometry.device_size == 1 << 29
 }
 
 test "a model keeps the share of records, and stays within its memory" {
-  full_size = forecast_of(readings, 1 << 40, each(Scheme.all))
+  full_size = forecast_of(readings, small_layout(each(Scheme.all), 224), 1 << 40)
   model = to_fit(full_size, 2_000_000)
   factor = (1 << 40) / model.geometry.device_size
   expect model.geometry.records == full_size.geometry.records.ceil_div(factor)
@@ -31,7 +27,7 @@ test "a model keeps the share of records, and stays within its memory" {
 }
 
 test "a model of a device that's beyond its pointers' reach has half of the volume's blocks" {
-  full_size = forecast_of(readings, 1 << 50, :chain)
+  full_size = forecast_of(readings, small_layout(:chain, 224), 1 << 50)
   expect to_fit(full_size, memory_needed(full_size) - 1).geometry.blocks == 1 << 31
 }
 
@@ -42,7 +38,7 @@ test "the estimate of memory covers the disk's blocks, and the audit's copy of t
     ("300 files name 255 size 0", 1_000_000),
     ("9 folders name 1\n  9 files name 1 size 0", 500_000),
   )
-  model = forecast_of(text, device_size, each(Scheme.all))
+  model = forecast_of(text, small_layout(each(Scheme.all), 224), device_size)
   var built = volume.format(model.geometry)
   loop {
     built.add_day(workload.parse(text)) catch _ { break }
@@ -54,7 +50,7 @@ test "the estimate of memory covers the disk's blocks, and the audit's copy of t
 }
 
 test "a day that's too large says how much memory would do" {
-  full_size = forecast_of("5_000_000_000 files name 20 size 100", 1 << 50)
+  full_size = forecast_of("5_000_000_000 files name 20 size 100", extents, 1 << 50)
   _ = to_fit(full_size, 1 << 30) catch TooLarge { needed } {
     expect to_fit(full_size, needed).usage.days == 1
     expect to_fit(full_size, needed - 1) fails TooLarge { .. }
@@ -66,7 +62,7 @@ test "a day that's too large says how much memory would do" {
 
 test "the largest volumes are scaled without overflow" {
   text = each("1 file name 1 size 0", "{1 << 46} files name 255 size 1", "1 file name 1 size 63PiB")
-  expect to_fit(forecast_of(text, 1 << 56), 0) fails TooLarge { .. }
+  expect to_fit(forecast_of(text, extents, 1 << 56), 0) fails TooLarge { .. }
 }
 
 type Power = Int where 0 <= it <= 50

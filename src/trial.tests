@@ -1,62 +1,23 @@
-import ./cost
 import ./geometry { Geometry, Layout, Scheme }
 import ./record_rule { RecordRule }
-import ./workload { NameSize }
-
-fn forecast_of(text: Str, layout: Layout, device_size: Size, rule: RecordRule) -> Forecast? {
-  day = cost.of_day(layout, workload.parse(text))
-  Forecast.of(try rule.geometry(device_size, day.demand()), day)
-}
+import ./samples { Step, forecast_of, small_layout, text_of }
 
 fn built(text: Str, layout: Layout, device_size: Size, rule: RecordRule) -> Trial {
-  forecast = forecast_of(text, layout, device_size, rule) else panic("it can be formatted")
-  run(forecast, workload.parse(text))
+  run(forecast_of(text, layout, device_size, rule), workload.parse(text))
 }
 
-fn small(scheme: Scheme, inline_size: Size = 0) -> Layout {
-  Layout { block_size: 512, inline_size, scheme }
-}
-
-type Count = Int where 0 <= it <= 40
 type Inline = Int where 0 <= it <= 480
-
-type Line =
-  | small_files(Count, NameSize, u8)
-  | files(Count, NameSize, u16)
-  | open(Count, NameSize)
-  | close
-
-type Lines = List<Line> where it.size <= 12
-
-fn description(lines: Lines) -> Text {
-  var text = "1 file name 1 size 0\n", depth = 0
-  for line in lines {
-    text.add(" ".repeat(depth))
-    match line {
-      :small_files(count, name, size) => text.add("{count} files name {name} size {size}")
-      :files(count, name, size) => text.add("{count} files name {name} size {size}")
-      :open(count, name) => {
-        text.add("{count % 4} folders name {name}")
-        depth += 1
-      }
-      :close => depth = max(depth - 1, 0)
-    }
-
-    text.add("\n")
-  }
-
-  text
-}
+type Steps = List<Step> where it.size <= 12
 
 test "any workload measures as it was forecast, and runs out when and how it was forecast" (
-  lines: Lines,
+  steps: Steps,
   inline_size: Inline,
   scheme: Scheme,
   has_large_blocks: Bool,
   spare_bytes: u16,
   records: u8?,
 ) {
-  text = description(lines)
+  text = "1 file name 1 size 0\n{text_of(steps)}"
   layout = Layout { block_size: if has_large_blocks { 4096 } else { 512 }, inline_size, scheme }
   rule: RecordRule = if records is some(count) { :exactly(Int(count) * 4 + 1) } else { :fitted }
   trial = built(text, layout, 700_000 + Int(spare_bytes) * 7, rule)
@@ -66,7 +27,7 @@ test "any workload measures as it was forecast, and runs out when and how it was
 // A trial stops at the first thing that runs out, so it can't show that all of those named do.
 test "what's named as running out is what one more day takes too much of, on a larger volume" {
   text = "2 files name 200 size 40\n1 file name 9 size 3000"
-  layout = small(each(Scheme.all), each(0, 96))
+  layout = small_layout(each(Scheme.all), each(0, 96))
   larger = Geometry.of(layout, 1_000_000, 100) else panic("it can be formatted")
   var roomy = volume.format(larger), taken = List<Usage>()
   for _ in 0..10 {
@@ -76,8 +37,7 @@ test "what's named as running out is what one more day takes too much of, on a l
 
   for blocks in 14..60 {
     for records in 1..30 {
-      forecast =
-        forecast_of(text, layout, blocks * 512, :exactly(records)) else panic("it can be formatted")
+      forecast = forecast_of(text, layout, blocks * 512, :exactly(records))
       next_day = taken[forecast.usage.days]
       var expected = List<Resource>()
       if next_day.records > records { expected.push(:records) }
@@ -88,7 +48,7 @@ test "what's named as running out is what one more day takes too much of, on a l
 }
 
 test "files at each edge of the inline capacity, a block and a level of pointers" {
-  layout = small(each(Scheme.all), 32)
+  layout = small_layout(each(Scheme.all), 32)
   for edge in [32, 512, 5 * 512, (5 + 128) * 512, (5 + 128 + 128 * 128) * 512] {
     for size in edge - 1..=edge + 1 {
       trial = built("1 file name 9 size {size}", layout, size * 5 / 2 + 8192, :exactly(20))
@@ -99,12 +59,12 @@ test "files at each edge of the inline capacity, a block and a level of pointers
 
 test "a file at each edge of its tree of extents" {
   size = each(1, 2, 42, 84) * 32_768 * 512 + each(0, 1)
-  trial = built("1 file name 9 size {size}", small(:extents), size * 3 / 2, :exactly(20))
+  trial = built("1 file name 9 size {size}", small_layout(:extents), size * 3 / 2, :exactly(20))
   expect trial.measured.days == 1 and trial.refused_for == :blocks
 }
 
 test "folders at each edge of their pointers" {
-  layout = small(each(Scheme.all), each(0, 264))
+  layout = small_layout(each(Scheme.all), each(0, 264))
 
   // A name of 255 bytes leaves no room in its block for another.
   for count in [1, 2, 3, 5, 6, 42, 43, 84, 85, 133, 134] {
@@ -114,37 +74,42 @@ test "folders at each edge of their pointers" {
 }
 
 test "a folder with three levels of extents" {
-  trial = built("{2 * 42 * 42 + 1} files name 255 size 0", small(:extents), 3_000_000, :fitted)
+  trial =
+    built("{2 * 42 * 42 + 1} files name 255 size 0", small_layout(:extents), 3_000_000, :fitted)
   expect trial.measured.space.pointer_blocks == (85 + 3 + 1) * 512
 }
 
 test "the root grows between the blocks of the days" {
-  trial = built("1 file name 1 size 600", small(each(Scheme.all), 32), 5_000_000, :fitted)
+  trial = built("1 file name 1 size 600", small_layout(each(Scheme.all), 32), 5_000_000, :fitted)
   expect trial.measured.days > 26 * (5 + 128)
 }
 
 test "a file that's too long for its pointers is refused for that" {
   set_time_limit(120s)
   longest = (5 + 128 + 128 * 128 + 128 * 128 * 128) * 512
-  trial = built("1 file name 1 size {longest + 1}", small(:indirect), 1_200_000_000, :exactly(9))
+  trial =
+    built("1 file name 1 size {longest + 1}", small_layout(:indirect), 1_200_000_000, :exactly(9))
   expect trial.measured.days == 0 and trial.refused_for == :reach
 }
 
 test "a file that's too long can run out of blocks before it runs out of pointers" {
   longest = (5 + 128 + 128 * 128 + 128 * 128 * 128) * 512
-  trial =
-    built("1 file name 1 size {longest + 1}", small(:indirect), longest + 500_000, :exactly(9))
+  trial = built(
+    "1 file name 1 size {longest + 1}",
+    small_layout(:indirect),
+    longest + 500_000,
+    :exactly(9),
+  )
   expect trial.refused_for == :blocks and trial.forecast.shortages() == [:blocks, :reach]
 }
 
 test "deep folders need no stack" {
   text = List.filled_by(1000, depth => "{" ".repeat(depth)}1 folder name 1").join("\n")
-  expect built(text, small(:extents, 32), 100_000, :fitted).measured.records == 1002
+  expect built(text, small_layout(:extents, 32), 100_000, :fitted).measured.records == 1002
 }
 
 test "a forecast for another workload doesn't pass" {
-  forecast = forecast_of("2 files name 9 size 900", small(:extents), 100_000, :exactly(10))
-    else panic("it can be formatted")
+  forecast = forecast_of("2 files name 9 size 900", small_layout(:extents), 100_000, :exactly(10))
   expect run(forecast, workload.parse("2 files name 9 size 900")) succeeds
   expect run(forecast, workload.parse("2 files name 9 size 901")) fails :usage(_, _)
   expect run(forecast, workload.parse("2 files name 8 size 900")) fails :usage(_, _)
@@ -152,8 +117,7 @@ test "a forecast for another workload doesn't pass" {
 }
 
 test "a mismatch shows both sets of figures" {
-  forecast = forecast_of("1 file name 9 size 900", small(:extents), 100_000, :exactly(3))
-    else panic("it can be formatted")
+  forecast = forecast_of("1 file name 9 size 900", small_layout(:extents), 100_000, :exactly(3))
   _ = run(forecast, workload.parse("1 file name 9 size 901")) catch e {
     expect "{e}".contains("data_in_blocks: 900") and "{e}".contains("data_in_blocks: 901")
     return
@@ -163,8 +127,7 @@ test "a mismatch shows both sets of figures" {
 }
 
 test "a forecast that promises too few days, or the wrong shortage, doesn't pass" {
-  forecast = forecast_of("9 files name 1 size 0", small(:extents), 100_000, :exactly(5))
-    else panic("it can be formatted")
+  forecast = forecast_of("9 files name 1 size 0", small_layout(:extents), 100_000, :exactly(5))
   expect forecast.usage.days == 0
   expect run(forecast, workload.parse("1 file name 1 size 0")) fails :extra_day
   expect run(forecast, workload.parse("1 file name 1 size 1MB")) fails :wrong_shortage(:blocks)
@@ -174,8 +137,7 @@ test "a forecast that promises too few days, or the wrong shortage, doesn't pass
 const two_files = "1 file name 9 size 900\n1 file name 9 size 0"
 
 fn two_days() -> (Forecast, Disk) {
-  forecast =
-    forecast_of(two_files, small(:extents), 100_000, :exactly(8)) else panic("it can be formatted")
+  forecast = forecast_of(two_files, small_layout(:extents), 100_000, :exactly(8))
   var filled = volume.format(forecast.geometry)
   for _ in 0..2 { filled.add_day(workload.parse(two_files)) }
   (forecast, filled.disk)

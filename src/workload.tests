@@ -1,3 +1,5 @@
+import ./samples { FolderCount, Step, text_of }
+
 const nested = """
   # A comment, and then a blank line.
 
@@ -29,6 +31,11 @@ test "a group of none is left out, with all that's under it" {
 
 test "a file from Windows is read, and so are tabs" {
   expect parse("\u{feff}2 folders name 1\r\n\t3 files name 1 size 0\r\n").files == 6
+}
+
+test "a line of spaces is skipped, however far it's indented" {
+  expect parse("2 folders name 1\n \n  3 files name 1 size 0\n    \n1 file name 1 size 0").files
+    == 7
 }
 
 test "a comment ends with its line, even if that ends in a carriage return alone" {
@@ -64,8 +71,6 @@ test "the summary counts in the singular and the plural" {
   expect parse("1 file name 1 size 2kB").summary() == "1 file, 1 folder, 2,000 bytes"
 }
 
-type Few = Int where 0 <= it <= 3
-type Step = files(Few, NameSize, u16) | open(Few, NameSize) | close
 type Steps = List<Step> where it.size <= 16
 
 // Lists each group by the lengths of the names on its path, with how many a day has in all.
@@ -86,9 +91,9 @@ fn Workload.listing(self, shape: Size = 0, folder: Str = "") -> List<(Text, Int)
   listing
 }
 
-test "each line is read into the folder that it's indented under" (steps: Steps) {
-  line_end = each("", "  # a comment") + each("\n", "\r\n", "\r")
-  var text = "", expected = List<(Text, Int)>(), open = List<(NameSize, Few)>()
+// Works out the same listing from the steps alone, without their text.
+fn expected_listing(steps: Steps) -> List<(Text, Int)> {
+  var expected = List<(Text, Int)>(), open = List<(NameSize, FolderCount)>()
   for step in steps {
     var folder = "", copies = 1
     for (name, count) in open {
@@ -96,14 +101,11 @@ test "each line is read into the folder that it's indented under" (steps: Steps)
       copies *= count
     }
 
-    indent = "  ".repeat(open.size)
     match step {
-      :files(count, name, size) => {
-        text.add("{indent}{count} files name {name} size {size}{line_end}")
+      :small_files(count, name, size) =>
         expected.push(("{folder}/{name} of {size}", copies * count))
-      }
+      :files(count, name, size) => expected.push(("{folder}/{name} of {size}", copies * count))
       :open(count, name) => {
-        text.add("{indent}{count} folders name {name}{line_end}")
         expected.push(("{folder}/{name}", copies * count))
         open.push((name, count))
       }
@@ -112,6 +114,12 @@ test "each line is read into the folder that it's indented under" (steps: Steps)
   }
 
   expected.retain(((_, total)) => total > 0)
+  expected
+}
+
+test "each line is read into the folder that it's indented under" (steps: Steps) {
+  text = text_of(steps, line_end: each("", "  # a comment") + each("\n", "\r\n", "\r"))
+  expected = expected_listing(steps)
   if expected.is_empty() {
     expect parse(text) fails :empty
   } else {
