@@ -146,23 +146,23 @@ pub fn try_all(choices: Choices, workloads: [Workload], device_size: Size) -> Li
   }
 
   // Only this reads the workloads' lines, and it's nearly all of the work if there are many.
-  days = parallel.map(choices.layouts(), layout => promise.peak_day(layout, workloads))
+  peaks = parallel.map(choices.layouts(), layout => promise.peak_demand(layout, workloads))
 
   var candidates = List<Candidate>()
-  for days_done, day in days {
+  for peaks_done, peak in peaks {
     invariant every candidate in candidates { candidate.answers(choices, workloads, device_size) }
-    invariant every earlier in days[..days_done] {
+    invariant every earlier in peaks[..peaks_done] {
       has_each_rule(candidates, choices.record_rules, earlier.layout, device_size)
     }
 
     for done, rule in choices.record_rules {
-      invariant every earlier in days[..days_done] {
+      invariant every earlier in peaks[..peaks_done] {
         has_each_rule(candidates, choices.record_rules, earlier.layout, device_size)
       }
 
-      invariant has_each_rule(candidates, choices.record_rules[..done], day.layout, device_size)
+      invariant has_each_rule(candidates, choices.record_rules[..done], peak.layout, device_size)
 
-      if Candidate.of(rule, device_size, day) is some(candidate) { candidates.push(candidate) }
+      if Candidate.of(rule, device_size, peak) is some(candidate) { candidates.push(candidate) }
     }
   }
 

@@ -2,12 +2,12 @@ import ./geometry { Scheme }
 import ./samples { small_layout }
 
 test "a day, worked by hand" {
-  day = workload.parse("""
+  described = workload.parse("""
     2 folders name 1
       30 files name 11 size 96
       1 file name 11 size 3000
     """)
-  expect of_day(small_layout(:indirect, 96), day).cost == Cost {
+  expect of_day(small_layout(:indirect, 96), described).cost == Cost {
     records: 1 + 2 + 62,
     file_blocks: 2 * 6,
     folder_blocks: 2 * 2,
@@ -17,8 +17,8 @@ test "a day, worked by hand" {
     entry_bytes_inline: 2 * 10,
   }
 
-  expect of_day(small_layout(:indirect, 95), day).cost.file_blocks == 2 * 6 + 60
-  expect of_day(small_layout(:indirect), day).cost.pointer_blocks == 2
+  expect of_day(small_layout(:indirect, 95), described).cost.file_blocks == 2 * 6 + 60
+  expect of_day(small_layout(:indirect), described).cost.pointer_blocks == 2
 }
 
 test "indirect blocks, at the edge of each level" {

@@ -39,26 +39,26 @@ pub spec fn needs_after(day: Day, days: Int) -> Needs {
   needs.of_root(day.layout, days).plus(days, day.cost.needs())
 }
 
-pub spec fn runs_out(geometry: Geometry, day: Demand, days: Int, resource: Resource) -> Bool {
-  root = needs.of_root(day.layout, days)
+pub spec fn runs_out(geometry: Geometry, demand: Demand, days: Int, resource: Resource) -> Bool {
+  root = needs.of_root(demand.layout, days)
   match resource {
-    :records => root.records + days * day.records > geometry.records
-    :blocks => root.blocks() + days * day.blocks > geometry.heap_blocks
-    :reach => root.is_out_of_reach or (days > 0 and day.is_out_of_reach)
+    :records => root.records + days * demand.records > geometry.records
+    :blocks => root.blocks() + days * demand.blocks > geometry.heap_blocks
+    :reach => root.is_out_of_reach or (days > 0 and demand.is_out_of_reach)
   }
 }
 
-pub spec fn fits(geometry: Geometry, day: Demand, days: Int) -> Bool {
-  not runs_out(geometry, day, days, :records)
-    and not runs_out(geometry, day, days, :blocks)
-    and not runs_out(geometry, day, days, :reach)
+pub spec fn fits(geometry: Geometry, demand: Demand, days: Int) -> Bool {
+  not runs_out(geometry, demand, days, :records)
+    and not runs_out(geometry, demand, days, :blocks)
+    and not runs_out(geometry, demand, days, :reach)
 }
 
-proof fn fewer_days_fit(geometry: Geometry, day: Demand, fewer: Int, more: Int) {
+proof fn fewer_days_fit(geometry: Geometry, demand: Demand, fewer: Int, more: Int) {
   require 0 <= fewer <= more
-  claim if fits(geometry, day, more) { fits(geometry, day, fewer) }
+  claim if fits(geometry, demand, more) { fits(geometry, demand, fewer) }
 
-  needs.root_only_grows(day.layout, fewer, more)
+  needs.root_only_grows(demand.layout, fewer, more)
 }
 
 pub fn Forecast.of(geometry: Geometry, day: Day) -> Forecast {
@@ -68,24 +68,24 @@ pub fn Forecast.of(geometry: Geometry, day: Day) -> Forecast {
   Forecast { geometry, day, usage: usage_after(geometry, day, days_held(geometry, day.demand())) }
 }
 
-pub fn days_held(geometry: Geometry, day: Demand) -> Size {
-  claim every days: Size { fits(geometry, day, days) == (days <= result) }
+pub fn days_held(geometry: Geometry, demand: Demand) -> Size {
+  claim every days: Size { fits(geometry, demand, days) == (days <= result) }
 
   // Each day takes a record and so does the root, so there are fewer days than records.
   var fitting: Size = 0, too_many: Size = geometry.records
   while too_many - fitting > 1 {
-    invariant fits(geometry, day, fitting) and not fits(geometry, day, too_many)
+    invariant fits(geometry, demand, fitting) and not fits(geometry, demand, too_many)
 
     middle = (fitting + too_many) / 2
-    if holds(geometry, day, middle) { fitting = middle } else { too_many = middle }
+    if holds(geometry, demand, middle) { fitting = middle } else { too_many = middle }
   }
 
-  prove every days: Size { fits(geometry, day, days) == (days <= fitting) } by {
+  prove every days: Size { fits(geometry, demand, days) == (days <= fitting) } by {
     if days <= fitting {
-      fewer_days_fit(geometry, day, days, fitting)
+      fewer_days_fit(geometry, demand, days, fitting)
     } else {
       // If a later day fitted, so would the one that the search found too many.
-      fewer_days_fit(geometry, day, too_many, days)
+      fewer_days_fit(geometry, demand, too_many, days)
     }
   }
 
@@ -103,27 +103,27 @@ pub fn Forecast.shortages(self) -> List<Resource> {
   shortages_for(@geometry, @day.demand(), @usage.days + 1)
 }
 
-pub fn shortages_for(geometry: Geometry, day: Demand, days: Size) -> List<Resource> {
+pub fn shortages_for(geometry: Geometry, demand: Demand, days: Size) -> List<Resource> {
   claim every resource: Resource {
-    result.has(resource) == runs_out(geometry, day, days, resource)
+    result.has(resource) == runs_out(geometry, demand, days, resource)
   }
 
-  root = cost.of_root(day.layout, days)
-  Resource.all.filter(resource => lacks(geometry, root, day, days, resource))
+  root = cost.of_root(demand.layout, days)
+  Resource.all.filter(resource => lacks(geometry, root, demand, days, resource))
 }
 
-fn holds(geometry: Geometry, day: Demand, days: Size) -> Bool {
-  claim result == fits(geometry, day, days)
+fn holds(geometry: Geometry, demand: Demand, days: Size) -> Bool {
+  claim result == fits(geometry, demand, days)
 
-  root = cost.of_root(day.layout, days)
-  not Resource.all.any(resource => lacks(geometry, root, day, days, resource))
+  root = cost.of_root(demand.layout, days)
+  not Resource.all.any(resource => lacks(geometry, root, demand, days, resource))
 }
 
-fn lacks(geometry: Geometry, root: Cost, day: Demand, days: Size, resource: Resource) -> Bool {
+fn lacks(geometry: Geometry, root: Cost, demand: Demand, days: Size, resource: Resource) -> Bool {
   match resource {
-    :records => root.records + i128(days) * day.records > geometry.records
-    :blocks => root.blocks() + i128(days) * day.blocks > geometry.heap_blocks
-    :reach => root.is_out_of_reach or (days > 0 and day.is_out_of_reach)
+    :records => root.records + i128(days) * demand.records > geometry.records
+    :blocks => root.blocks() + i128(days) * demand.blocks > geometry.heap_blocks
+    :reach => root.is_out_of_reach or (days > 0 and demand.is_out_of_reach)
   }
 }
 

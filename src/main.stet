@@ -12,7 +12,7 @@ import ./report
 import ./scale { TooLarge }
 import ./trial { Mismatch }
 import ./units { ByteSize }
-import ./workload { Workload }
+import ./workload { Invalid, Workload }
 
 // A list of this many is no longer than a list of the best for each choice would be.
 const few_candidates = 12
@@ -109,8 +109,8 @@ fn name_at(files: [cli.FileOrDash], at: Size) -> Str? {
 // A name that's repeated is read only once, since it may be a pipe.
 fn read_workloads(files: [cli.FileOrDash]) -> List<Workload> {
   claim if succeeds {
-    result.size == files.size and every day in result {
-      any read_workload(_) returned parsed { identical(parsed, day) }
+    result.size == files.size and every workload in result {
+      any read_workload(_) returned parsed { identical(parsed, workload) }
     }
   }
 
@@ -122,17 +122,17 @@ fn read_workloads(files: [cli.FileOrDash]) -> List<Workload> {
       continue
     }
 
-    day = read_workload(file) catch e {
+    workload = read_workload(file) catch e {
       fail BadWorkload {
         message: match e {
           io.Error(unreadable) => "{unreadable}"  // This has the file's name already.
-          workload.Invalid(invalid) => about(name_at(files, at), "{invalid}")
+          Invalid(invalid) => about(name_at(files, at), "{invalid}")
         },
       }
     }
 
     // Copying drops the lists' spare room, which `scale.memory_held` doesn't count.
-    workloads.push(copy day)
+    workloads.push(copy workload)
   }
 
   workloads
@@ -218,8 +218,8 @@ fn main() -> u8 {
     "no candidate can be formatted: a record has to fit in a block, and the tables on the device",
   )
 
-  for at, day in workloads {
-    Console.print(report.each_day(name_at(options.workloads, at), day))
+  for at, workload in workloads {
+    Console.print(report.each_day(name_at(options.workloads, at), workload))
   }
 
   lists_all = options.all or tried.size <= few_candidates
@@ -294,10 +294,10 @@ fn describe(filling: Filling, choices: Choices) {
 
   // Its best alone is for the same choices and device.
   claim before report.filled_with(_, _, alone) {
-    any advice.best_days_alone(compared, day, device_size) returned days {
+    any advice.best_days_alone(compared, workload, device_size) returned days {
       days == alone
         and compared == choices
-        and identical(day, filling.workload)
+        and identical(workload, filling.workload)
         and device_size == filling.forecast.geometry.device_size
     }
   }
@@ -317,10 +317,10 @@ fn describe(filling: Filling, choices: Choices) {
 fn build_each(fillings: [Filling], memory: Size, held: Size) -> u8 {
   // Each workload is built in turn with all of the memory that isn't held, and it's done only if
   // every build passed.
-  claim before build(built, day, allowed) {
+  claim before build(built, workload, allowed) {
     filling = fillings[build.calls.size]
     built == filling.forecast
-      and identical(day, filling.workload)
+      and identical(workload, filling.workload)
       and allowed == max(memory - held, 0)
   }
 
@@ -353,12 +353,12 @@ fn build_each(fillings: [Filling], memory: Size, held: Size) -> u8 {
 }
 
 // Returns the build's summary. Its volume is gone by then, so the next can use the same memory.
-fn build(winner: Forecast, day: Workload, memory: Size) -> Text {
+fn build(winner: Forecast, workload: Workload, memory: Size) -> Text {
   // A build is reported only after a trial of the winner's layout has passed on this workload.
   claim before report.trial_summary(shown, recommended) {
     recommended == winner
       and shown.forecast.day == winner.day
-      and any trial.run(_, used) returned outcome { shown == outcome and identical(used, day) }
+      and any trial.run(_, used) returned outcome { shown == outcome and identical(used, workload) }
   }
 
   claim if succeeds { trial.run returned _ }
@@ -368,5 +368,5 @@ fn build(winner: Forecast, day: Workload, memory: Size) -> Text {
 
   // The comparison can be read while the build runs. Lost output is reported when the program ends.
   _ = Stdout.flush()
-  report.trial_summary(trial.run(model, day), winner)
+  report.trial_summary(trial.run(model, workload), winner)
 }

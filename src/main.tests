@@ -263,11 +263,11 @@ test "the build says what the extra day ran out of" with scenarios {
 
 test "a scale model runs out of what the report says that the winner does" with scenarios {
   with_tool(() => {
-    (options, day, resource) = each(
+    (options, input, resource) = each(
       ("--block-size 512 --inline 0 --pointers chain --records 1/2KiB", lab, "blocks"),
       ("--block-size 1KiB --inline 32 --pointers extents", "1 file name 1 size 0", "records"),
     )
-    text = run_command("- --device 64TB --memory 1MB {options}", input: day).stdout
+    text = run_command("- --device 64TB --memory 1MB {options}", input: input).stdout
     expect text.contains(" it runs out of {resource}.\n")
     expect text.ends_with("one more day ran out of {resource}.\n")
   })
@@ -304,18 +304,18 @@ test "a winner that isn't built isn't said to be" with scenarios {
 test "the memory that's asked for is enough, and a mebibyte less isn't" with scenarios {
   with_tool(() => {
     command = "- --device 6MB --block-size 4KiB --inline 4064 --pointers extents --records 700"
-    day = "600 files name 9 size 0"
-    expect run_command("{command} --memory 2MiB", input: day).stderr
+    input = "600 files name 9 size 0"
+    expect run_command("{command} --memory 2MiB", input: input).stderr
       == "advisor: the winner wasn't built: that takes --memory 3MiB\n"
-    expect run_command("{command} --memory 3MiB", input: day).exit_code == 0
+    expect run_command("{command} --memory 3MiB", input: input).exit_code == 0
   })
 }
 
 test "a winner is built if a day fits in memory, however large its device is" with scenarios {
   with_tool(() => {
-    (options, day) =
+    (options, input) =
       each(("--records 300", lab), ("--block-size 512 --pointers chain", "1 file name 9 size 1MB"))
-    result = run_command("- --device 64PiB --memory 1MB {options}", input: day)
+    result = run_command("- --device 64PiB --memory 1MB {options}", input: input)
     expect result.stderr == "" and result.exit_code == 0
     expect result.stdout.contains("Built as a scale model")
   })
@@ -326,9 +326,13 @@ const layout = small_layout(:extents, 224)
 // No input can cause a mismatch, so these build a forecast that's for another workload.
 test "a volume that isn't as forecast exits with 4, and isn't said to be built" with scenarios {
   wrong = forecast_of("1 file name 9 size 900", layout, 100_000)
-  day = workload.parse(lab)
+  described = workload.parse(lab)
   scenarios.run(
-    () => build_each([Filling { name: none, workload: day, forecast: wrong }], 1 << 30, held: 0),
+    () => build_each(
+      [Filling { name: none, workload: described, forecast: wrong }],
+      1 << 30,
+      held: 0,
+    ),
     autostart: false,
     () => {
       result = run_command("")
@@ -344,7 +348,7 @@ test "a mismatch names its workload and exits with 4, even after a 3" with scena
   (one_file, many_files) = ("1 file name 9 size 900", "1_000_000 files name 9 size 0")
   one = workload.parse(one_file)
   many = workload.parse(many_files)
-  day = workload.parse(lab)
+  described = workload.parse(lab)
   too_large = Filling {
     name: "many",
     workload: many,
@@ -352,7 +356,7 @@ test "a mismatch names its workload and exits with 4, even after a 3" with scena
   }
 
   sound = Filling { name: "one", workload: one, forecast: forecast_of(one_file, layout, 100_000) }
-  wrong = Filling { name: "lab", workload: day, forecast: sound.forecast }
+  wrong = Filling { name: "lab", workload: described, forecast: sound.forecast }
   scenarios.run(
     () => build_each([too_large, sound, wrong, too_large], 1 << 20, held: 0),
     autostart: false,
@@ -369,8 +373,13 @@ test "a mismatch names its workload and exits with 4, even after a 3" with scena
 }
 
 test "a build gets only the memory that isn't held, and asks for both" with scenarios {
-  day = workload.parse(lab)
-  filling = Filling { name: none, workload: day, forecast: forecast_of(lab, layout, 4_000_000) }
+  described = workload.parse(lab)
+  filling = Filling {
+    name: none,
+    workload: described,
+    forecast: forecast_of(lab, layout, 4_000_000),
+  }
+
   (memory, code, expected) = each(
     (0, 3, "advisor: the winner wasn't built: that takes --memory 101MiB\n"),
     (100 << 20, 3, "advisor: the winner wasn't built: that takes --memory 101MiB\n"),
@@ -414,7 +423,7 @@ test "an option that takes one value can't be given twice, and nothing is read" 
       ("--round 1000 --device 200MB --round 100 --no-build", "--round"),
       ("--device 20MB --memory 64MiB --memory 64MiB", "--memory"),
     )
-    expect run_command("{each("day.txt", "missing.txt")} {options}")
+    expect run_command("{each("described.txt", "missing.txt")} {options}")
       == CommandResult { exit_code: 2, stderr: "advisor: {name} was given twice (see --help)\n" }
   })
 }

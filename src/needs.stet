@@ -47,8 +47,8 @@ pub spec fn of_root(layout: Layout, days: Int) -> Needs {
 
 // One day of each of these in turn, apart from their entries in the root.
 pub spec fn of_days(layout: Layout, mix: [Workload]) -> Needs {
-  day = mix.last() else return Needs {}
-  of_days(layout, mix[..mix.size - 1]).plus(1, of_day(layout, day))
+  workload = mix.last() else return Needs {}
+  of_days(layout, mix[..mix.size - 1]).plus(1, of_day(layout, workload))
 }
 
 pub proof fn root_only_grows(layout: Layout, fewer: Int, more: Int) {

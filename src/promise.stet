@@ -12,11 +12,11 @@ import ./workload { Workload }
 // No workload needs more of anything, and each figure is one that some workload needs.
 pub spec fn is_peak_of(peak: Demand, workloads: [Workload]) -> Bool {
   layout = peak.layout
-  (every day in workloads { covers(peak, needs.of_day(layout, day)) })
-    and (any day in workloads { needs.of_day(layout, day).records == peak.records })
-    and (any day in workloads { needs.of_day(layout, day).blocks() == peak.blocks })
-    and (any day in workloads {
-      needs.of_day(layout, day).is_out_of_reach == peak.is_out_of_reach
+  (every workload in workloads { covers(peak, needs.of_day(layout, workload)) })
+    and (any workload in workloads { needs.of_day(layout, workload).records == peak.records })
+    and (any workload in workloads { needs.of_day(layout, workload).blocks() == peak.blocks })
+    and (any workload in workloads {
+      needs.of_day(layout, workload).is_out_of_reach == peak.is_out_of_reach
     })
 }
 
@@ -26,18 +26,18 @@ pub spec fn covers(peak: Demand, needed: Needs) -> Bool {
     and (peak.is_out_of_reach or not needed.is_out_of_reach)
 }
 
-pub fn peak_day(layout: Layout, workloads: [Workload]) -> Demand {
+pub fn peak_demand(layout: Layout, workloads: [Workload]) -> Demand {
   require workloads.size > 0
   claim result.layout == layout and is_peak_of(result, workloads)
 
   var peak = cost.of_day(layout, workloads[0]).demand()
   for at in 1..workloads.size {
-    day = cost.of_day(layout, workloads[at]).demand()
+    demand = cost.of_day(layout, workloads[at]).demand()
     peak = Demand {
       layout,
-      records: max(peak.records, day.records),
-      blocks: max(peak.blocks, day.blocks),
-      is_out_of_reach: peak.is_out_of_reach or day.is_out_of_reach,
+      records: max(peak.records, demand.records),
+      blocks: max(peak.blocks, demand.blocks),
+      is_out_of_reach: peak.is_out_of_reach or demand.is_out_of_reach,
     }
   }
 

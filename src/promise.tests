@@ -12,7 +12,7 @@ fn promised(
   records: RecordCount,
 ) -> Promise {
   geometry = Geometry.of(layout, device_size, records) else panic("the device is large enough")
-  Promise.of(geometry, peak_day(layout, workloads))
+  Promise.of(geometry, peak_demand(layout, workloads))
 }
 
 test "one workload can take the records, and another the blocks" {
@@ -34,15 +34,22 @@ test "a file that's too long means no days, though its workload takes the most o
   expect result.days == 0 and result.shortages() == [:reach]
 }
 
-data DrawnDay { folders: u8, small_files: u8, name_size: NameSize, large_size: u16 }
-type DrawnDays = List<DrawnDay> where 1 <= it.size <= 4
-data Drawn { days: DrawnDays, inline_size: u8, scheme: Scheme, blocks: u8, records: u8 }
+data DrawnWorkload { folders: u8, small_files: u8, name_size: NameSize, large_size: u16 }
+type DrawnWorkloads = List<DrawnWorkload> where 1 <= it.size <= 4
+
+data Drawn {
+  drawn_workloads: DrawnWorkloads,
+  inline_size: u8,
+  scheme: Scheme,
+  blocks: u8,
+  records: u8,
+}
 
 fn Drawn.workloads(self) -> List<Workload> {
-  @days.map(day => workload.parse("""
-    1 file name 9 size {day.large_size % 9000}
-    {day.folders % 3} folders name 4
-      {day.small_files % 6} files name {day.name_size} size 40
+  @drawn_workloads.map(drawn => workload.parse("""
+    1 file name 9 size {drawn.large_size % 9000}
+    {drawn.folders % 3} folders name 4
+      {drawn.small_files % 6} files name {drawn.name_size} size 40
     """))
 }
 
@@ -56,7 +63,8 @@ fn Drawn.promise(self) -> Promise {
 test "a promise is the worst of each workload's own forecast" (drawn: Drawn) {
   result = drawn.promise()
   geometry = result.geometry
-  alone = drawn.workloads().map(day => Forecast.of(geometry, cost.of_day(geometry.layout, day)))
+  alone =
+    drawn.workloads().map(workload => Forecast.of(geometry, cost.of_day(geometry.layout, workload)))
   expect result.days == alone.map(one => one.usage.days).min()
 
   shortest = alone.filter(one => one.usage.days == result.days)
@@ -66,9 +74,9 @@ test "a promise is the worst of each workload's own forecast" (drawn: Drawn) {
 
 test "what's said to be used is the most that's measured for any workload" (drawn: Drawn) {
   result = drawn.promise()
-  measured = drawn.workloads().map(day => {
+  measured = drawn.workloads().map(workload => {
     var built = volume.format(result.geometry)
-    for _ in 0..result.days { built.add_day(day) }
+    for _ in 0..result.days { built.add_day(workload) }
     audit.measure(built.disk).usage
   })
 

@@ -43,70 +43,74 @@ pub spec fn RecordRule.allows(self, volume: Geometry) -> Bool {
   }
 }
 
-pub spec fn holds_as_many(volume: Geometry, other: Geometry, day: Demand) -> Bool {
+pub spec fn holds_as_many(volume: Geometry, other: Geometry, demand: Demand) -> Bool {
   every days: Size {
-    if fits(other, day, days) { fits(volume, day, days) }
+    if fits(other, demand, days) { fits(volume, demand, days) }
   }
 }
 
 // Returns none if the device can't be formatted by this rule.
-pub fn RecordRule.geometry(self, device_size: Size, day: Demand) -> Geometry? {
-  claim if result is some(volume) { volume.is_on(day.layout, device_size) and @allows(volume) }
+pub fn RecordRule.geometry(self, device_size: Size, demand: Demand) -> Geometry? {
+  claim if result is some(volume) { volume.is_on(demand.layout, device_size) and @allows(volume) }
   claim every other: Geometry {
-    if other.is_on(day.layout, device_size) and @allows(other) { result is not none }
+    if other.is_on(demand.layout, device_size) and @allows(other) { result is not none }
   }
 
   // Any days that fit with another count of records fit with the fitted one.
   claim every other: Geometry {
-    if self is :fitted and other.is_on(day.layout, device_size) {
-      result is some(fitted) and holds_as_many(fitted, other, day)
+    if self is :fitted and other.is_on(demand.layout, device_size) {
+      result is some(fitted) and holds_as_many(fitted, other, demand)
     }
   } by {
     if result is some(fitted) {
       prove every days: Size {
-        if fits(other, day, days) { fits(fitted, day, days) }
+        if fits(other, demand, days) { fits(fitted, demand, days) }
       } by {
-        fitted_holds_as_many(fitted, other, day, days)
+        fitted_holds_as_many(fitted, other, demand, days)
       }
     }
   }
 
   records = match self {
-    :fitted => fitted_count(device_size, day)
+    :fitted => fitted_count(device_size, demand)
     :one_per(spacing) => try RecordCount.of(device_size / spacing)
     :exactly(count) => count
   }
 
-  Geometry.of(day.layout, device_size, records)
+  Geometry.of(demand.layout, device_size, records)
 }
 
 // Returns the most records that still leave enough blocks for the files that they would describe.
 // What's left after the last whole day is shared between records and blocks as the workload would
 // use it.
-fn fitted_count(device_size: Size, day: Demand) -> RecordCount {
-  claim is_last_with_enough_blocks(device_size, day, result)
+fn fitted_count(device_size: Size, demand: Demand) -> RecordCount {
+  claim is_last_with_enough_blocks(device_size, demand, result)
 
   // One record is the least that there can be, so it's the answer if no count leaves enough.
-  var enough: RecordCount = 1, too_many: RecordCount = device_size / day.layout.record_size() + 2
-  proof records_take_room(device_size, day, too_many)
+  var enough: RecordCount = 1, too_many: RecordCount = device_size / demand.layout.record_size() + 2
+  proof records_take_room(device_size, demand, too_many)
   while too_many - enough > 1 {
-    invariant enough < too_many and not has_enough_blocks(device_size, day, too_many)
-    invariant enough == 1 or has_enough_blocks(device_size, day, enough)
+    invariant enough < too_many and not has_enough_blocks(device_size, demand, too_many)
+    invariant enough == 1 or has_enough_blocks(device_size, demand, enough)
 
     middle = (enough + too_many) / 2
-    if leaves_enough_blocks(device_size, day, middle) { enough = middle } else { too_many = middle }
+    if leaves_enough_blocks(device_size, demand, middle) {
+      enough = middle
+    } else {
+      too_many = middle
+    }
   }
 
   enough
 }
 
-fn leaves_enough_blocks(device_size: Size, day: Demand, records: RecordCount) -> Bool {
-  claim result == has_enough_blocks(device_size, day, records)
+fn leaves_enough_blocks(device_size: Size, demand: Demand, records: RecordCount) -> Bool {
+  claim result == has_enough_blocks(device_size, demand, records)
 
-  geometry = Geometry.of(day.layout, device_size, records) else return false
+  geometry = Geometry.of(demand.layout, device_size, records) else return false
   items = records - 1  // The root takes one.
-  spare_blocks = geometry.heap_blocks - cost.of_root(day.layout, items / day.records).blocks()
-  i128(items) * day.blocks <= i128(spare_blocks) * day.records
+  spare_blocks = geometry.heap_blocks - cost.of_root(demand.layout, items / demand.records).blocks()
+  i128(items) * demand.blocks <= i128(spare_blocks) * demand.records
 }
 
 // Rounds a count of records to a multiple of `step`.

@@ -10,9 +10,9 @@ import ./trial { Trial }
 import ./units
 import ./workload { Workload }
 
-pub fn each_day(name: Str?, day: Workload) -> Text {
+pub fn each_day(name: Str?, workload: Workload) -> Text {
   opening = if name is some(typed) { "Each day of {typed}" } else { "Each day" }
-  "{opening}: {day.summary()}"
+  "{opening}: {workload.summary()}"
 }
 
 pub fn recommendation(winner: Promise) -> Text {

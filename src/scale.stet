@@ -27,15 +27,15 @@ const uncounted_bytes = 12 << 20
 const uncounted_argument_bytes = 14 << 20
 
 // An estimate of how much of --memory the workloads and the command line keep from every build.
-pub fn memory_held(days: [Workload], argument_sizes: [Size], path_bytes: Size) -> Size {
-  for_days = days.sum(day => {
+pub fn memory_held(workloads: [Workload], argument_sizes: [Size], path_bytes: Size) -> Size {
+  for_workloads = workloads.sum(workload => {
     bytes_per_workload
-      + day.shapes.sum(shape => bytes_per_shape + shape.groups.size * bytes_per_group)
+      + workload.shapes.sum(shape => bytes_per_shape + shape.groups.size * bytes_per_group)
   })
 
   for_arguments = argument_sizes.sum(size => bytes_per_argument + size * bytes_per_argument_byte)
     + path_bytes * bytes_per_path_byte
-  max(for_days + max(for_arguments - uncounted_argument_bytes, 0) - uncounted_bytes, 0)
+  max(for_workloads + max(for_arguments - uncounted_argument_bytes, 0) - uncounted_bytes, 0)
 }
 
 // `needed` is the memory for the smallest model, which holds one day.
@@ -74,16 +74,17 @@ pub fn to_fit(full_size: Forecast, memory: Size) -> Forecast fails TooLarge {
 // Two limits are in the root folder alone, and a model has too few days to reach them: its
 // pointers, and its blocks where the days themselves take none.
 spec fn can_be_modeled(full_size: Forecast) -> Bool {
-  lacks(full_size, :records) or (lacks(full_size, :blocks) and full_size.day.cost.blocks() > 0)
+  is_limited_by(full_size, :records)
+    or (is_limited_by(full_size, :blocks) and full_size.day.cost.blocks() > 0)
 }
 
 spec fn runs_out_like(model: Forecast, full_size: Forecast) -> Bool {
   every resource: Resource {
-    if lacks(model, resource) { lacks(full_size, resource) }
+    if is_limited_by(model, resource) { is_limited_by(full_size, resource) }
   }
 }
 
-spec fn lacks(volume: Forecast, resource: Resource) -> Bool {
+spec fn is_limited_by(volume: Forecast, resource: Resource) -> Bool {
   runs_out(volume.geometry, volume.day.demand(), volume.usage.days + 1, resource)
 }
 

@@ -133,17 +133,16 @@ fn options(count: Size) -> List<Size> { List.filled(2 * count, Size(9)) }
 test "10,000 lines and 10,000 candidates take nothing from a build, however they're given" {
   line = each("1 file name 9 size 9\n", "1 folder name 9\n")
   count = each(1, 100, 10_000)
-  days = List.filled(count, workload.parse(line.repeat(10_000 / count)))
+  workloads = List.filled(count, workload.parse(line.repeat(10_000 / count)))
   names = List.filled(count, Size(100))
-  expect memory_held(days, names + options(10_000), path_bytes: count * 100) == 0
+  expect memory_held(workloads, names + options(10_000), path_bytes: count * 100) == 0
 }
 
 test "every kind of line counts as held, in every workload" {
   (line, bytes) =
     each(("1 file name 9 size 9\n", 32), ("1 folder name 9\n", 96), ("0 folders name 9\n", 64))
-  day = workload.parse("1 folder name 9\n" + "  {line}".repeat(1000))
-  days = List.filled(500, day)
-  one_more = memory_held(days, [], 0) - memory_held(days[1..], [], 0)
+  workloads = List.filled(500, workload.parse("1 folder name 9\n" + "  {line}".repeat(1000)))
+  one_more = memory_held(workloads, [], 0) - memory_held(workloads[1..], [], 0)
   expect 1000 * bytes <= one_more <= 1000 * bytes + 2000
 }
 

@@ -17,7 +17,7 @@ pub type Trial {
 
 // Each of these is a bug in this program.
 pub type Mismatch =
-  | ran_out(day: Int, resource: Resource)
+  | ran_out(day_number: Int, resource: Resource)
   | damaged(Damage)
   | usage(forecast: Usage, measured: Usage)
   | contents
@@ -27,7 +27,7 @@ pub type Mismatch =
 Mismatch is Shown {
   fn text(self) -> LogLine {
     match self {
-      :ran_out(day, resource) => "it ran out of {resource.name} early, on day {day}"
+      :ran_out(day_number, resource) => "it ran out of {resource.name} early, on day {day_number}"
       :damaged(damage) => damage.message
       :usage(forecast, measured) => "the forecast was {forecast}, and the measurement {measured}"
       :contents => "it doesn't hold the workload's files"
@@ -53,8 +53,8 @@ pub fn run(forecast: Forecast, workload: Workload) -> Trial fails Mismatch {
   claim if succeeds { Volume.add_day failed _ }
 
   var built = volume.format(forecast.geometry)
-  for day in 1..=forecast.usage.days {
-    built.add_day(workload) catch resource { fail Mismatch.ran_out(day, resource) }
+  for day_number in 1..=forecast.usage.days {
+    built.add_day(workload) catch resource { fail Mismatch.ran_out(day_number, resource) }
   }
 
   measured = check(built.disk, forecast, workload)

@@ -55,8 +55,8 @@ test "a chain links each block to the next" {
 }
 
 test "a full volume says what it lacks" {
-  day = workload.parse("1 file name 3 size 1024")
-  expect formatted(:extents, 6, records: 3).add_day(day) succeeds
-  expect formatted(:extents, 5, records: 3).add_day(day) fails :blocks
-  expect formatted(:extents, 6, records: 2).add_day(day) fails :records
+  two_blocks = workload.parse("1 file name 3 size 1024")
+  expect formatted(:extents, 6, records: 3).add_day(two_blocks) succeeds
+  expect formatted(:extents, 5, records: 3).add_day(two_blocks) fails :blocks
+  expect formatted(:extents, 6, records: 2).add_day(two_blocks) fails :records
 }

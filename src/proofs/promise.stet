@@ -18,8 +18,8 @@ spec fn has_room(volume: Geometry, needed: Needs) -> Bool {
     and not needed.is_out_of_reach
 }
 
-spec fn needs_alone(volume: Geometry, day: Workload, days: Int) -> Needs {
-  needs.of_root(volume.layout, days).plus(days, needs.of_day(volume.layout, day))
+spec fn needs_alone(volume: Geometry, workload: Workload, days: Int) -> Needs {
+  needs.of_root(volume.layout, days).plus(days, needs.of_day(volume.layout, workload))
 }
 
 // Whichever of the workloads each day turns out to be, in any order, the promised days fit.
@@ -27,7 +27,7 @@ pub proof fn any_mix_fits(promise: Promise, workloads: [Workload], mix: [Workloa
   spec layout = promise.geometry.layout
 
   require promise.is_for(workloads)
-  require mix.size <= promise.days and every day in mix { workloads.has(day) }
+  require mix.size <= promise.days and every workload in mix { workloads.has(workload) }
 
   claim has_room(
     promise.geometry,
@@ -40,7 +40,7 @@ pub proof fn any_mix_fits(promise: Promise, workloads: [Workload], mix: [Workloa
 proof fn mix_within_peak(peak: Demand, mix: [Workload]) {
   spec needed = needs.of_days(peak.layout, mix)
 
-  require every day in mix { covers(peak, needs.of_day(peak.layout, day)) }
+  require every workload in mix { covers(peak, needs.of_day(peak.layout, workload)) }
 
   claim needed.records <= mix.size * peak.records and needed.blocks() <= mix.size * peak.blocks
   claim if needed.is_out_of_reach { mix.size > 0 and peak.is_out_of_reach }
@@ -54,8 +54,8 @@ pub proof fn one_more_day_may_not_fit(promise: Promise, workloads: [Workload]) {
 
   require promise.is_for(workloads)
 
-  claim any day in workloads {
-    not has_room(volume, needs_alone(volume, day, promise.days + 1))
+  claim any workload in workloads {
+    not has_room(volume, needs_alone(volume, workload, promise.days + 1))
   }
 
   prove not fits(volume, promise.peak, promise.days + 1)
@@ -66,8 +66,8 @@ pub proof fn names_what_any_lacks(promise: Promise, workloads: [Workload], resou
 
   require promise.is_for(workloads)
 
-  claim promise.shortages().has(resource) == any day in workloads {
-    is_short_of(volume, needs_alone(volume, day, promise.days + 1), resource)
+  claim promise.shortages().has(resource) == any workload in workloads {
+    is_short_of(volume, needs_alone(volume, workload, promise.days + 1), resource)
   }
 
   peak_runs_out_with_any(volume, promise.peak, workloads, promise.days + 1, resource)
@@ -82,8 +82,8 @@ proof fn peak_runs_out_with_any(
 ) {
   require days > 0 and peak.layout == volume.layout and is_peak_of(peak, workloads)
 
-  claim runs_out(volume, peak, days, resource) == any day in workloads {
-    is_short_of(volume, needs_alone(volume, day, days), resource)
+  claim runs_out(volume, peak, days, resource) == any workload in workloads {
+    is_short_of(volume, needs_alone(volume, workload, days), resource)
   } by {
     cases resource
   }
@@ -94,16 +94,16 @@ pub proof fn uses_the_most_of_any(promise: Promise, workloads: [Workload]) {
 
   require promise.is_for(workloads)
 
-  claim every day in workloads {
-    used = needs_alone(volume, day, promise.days)
+  claim every workload in workloads {
+    used = needs_alone(volume, workload, promise.days)
     used.records <= promise.records_used and used.blocks() <= promise.blocks_used
   }
 
-  claim any day in workloads {
-    needs_alone(volume, day, promise.days).records == promise.records_used
+  claim any workload in workloads {
+    needs_alone(volume, workload, promise.days).records == promise.records_used
   }
 
-  claim any day in workloads {
-    needs_alone(volume, day, promise.days).blocks() == promise.blocks_used
+  claim any workload in workloads {
+    needs_alone(volume, workload, promise.days).blocks() == promise.blocks_used
   }
 }
