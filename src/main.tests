@@ -1,46 +1,16 @@
 // These tests run the real main on a simulated machine.
 import runtime
 import server/scenarios { CommandResult, run_command, start_command }
+import ./command { lines_starting, one_kib_layout, whole_report, with_tool }
 import ./cost
-import ./samples { day_txt, forecast_of, small_layout }
-
-const lab = "4 folders name 7\n  50 files name 28 size 180\n  1 file name 12 size 20kB\n"
-
-fn with_tool(scene: fn()) {
-  files: List<(Str, [u8])> = [
-    ("lab", lab),
-    ("lab.txt", example_lab),
-    ("fast.txt", example_fast),
-    ("small.txt", "200 files name 12 size 90\n"),
-    ("large.txt", "3 files name 12 size 20000\n"),
-    ("many.txt", "50000 files name 12 size 90\n"),
-    ("few.txt", "500 files name 12 size 20000\n"),
-    ("day.txt", day_txt),
-    ("busy.txt", "4 folders name 6\n  400 files name 20 size 180\n  6 files name 12 size 30000\n"),
-    ("typo.txt", "3 files name 12 size 20000\n1 file name 256 size 1\n"),
-    ("día libre", ""),
-  ]
-  scenarios.run(main, autostart: false, files: files, scene)
-}
-
-const whole_reports = embed "whole_reports/"
-
-// Returns all that a run is expected to print, from the file of this name in whole_reports/.
-fn whole_report(name: Str) -> Text {
-  (_, bytes) =
-    whole_reports.first_where(((each, _)) => each == name) else panic("there's no {name}")
-  bytes.utf8() else panic("a report is text")
-}
-
-fn lines_starting(text: Str, start: Str) -> List<Str> {
-  text.lines().filter(line => line.starts_with(start))
-}
+import ./samples { forecast_of, lab_txt, sensors_txt, small_layout }
 
 test "the workload comes from a file or from standard input" with scenarios {
   with_tool(() => {
-    expect run_command("lab --device 4MB").stdout
+    expect run_command("sensors.txt --device 4MB").stdout
       .starts_with("Each day: 204 files, 5 folders, 116,000 bytes\n")
-    expect run_command("- --device 4MB", input: lab) == run_command("lab --device 4MB")
+    expect run_command("- --device 4MB", input: sensors_txt)
+      == run_command("sensors.txt --device 4MB")
   })
 }
 
@@ -84,7 +54,7 @@ fn printed_bytes(line: Str) -> Int {
 test "the printed parts add up to the device" with scenarios {
   with_tool(() => {
     scheme = each(Scheme.all).name
-    text = run_command("lab --device 4000123 --records 1/1KiB --pointers {scheme}").stdout
+    text = run_command("sensors.txt --device 4000123 --records 1/1KiB --pointers {scheme}").stdout
     expect bytes_of(text, "Device") == 4_000_123
     expect ["Data", "Overhead", "Free"].sum(label => bytes_of(text, label)) == 4_000_123
 
@@ -95,7 +65,7 @@ test "the printed parts add up to the device" with scenarios {
 
 test "the report says what runs out first" with scenarios {
   with_tool(() => {
-    one_layout = "lab --device 4MB --block-size 512 --inline 224 --pointers extents"
+    one_layout = "sensors.txt --device 4MB --block-size 512 --inline 224 --pointers extents"
     expect run_command("{one_layout} --records 500").stdout
       .contains("It holds 2 days. On day 3 it runs out of records.\nRecords used: 419 of 500")
     expect run_command("{one_layout} --records 15000").stdout
@@ -114,7 +84,7 @@ test "a file that's too long for a scheme is reported as that" with scenarios {
 test "--all ranks each candidate once" with scenarios {
   with_tool(() => {
     choices = "--block-size 1KiB --block-size 1024 --inline 0 --inline 200 --records fitted"
-    lines = run_command("lab --device 4MB --all {choices}").stdout.lines()
+    lines = run_command("sensors.txt --device 4MB --all {choices}").stdout.lines()
     expect lines[1] == "Candidates tried: 6"
     expect lines[4..10].map(line => line.words().get(3) else "")
       == ["200", "200", "200", "0", "0", "0"]
@@ -123,14 +93,15 @@ test "--all ranks each candidate once" with scenarios {
 
 test "many candidates are summed up by choice, unless --all is given" with scenarios {
   with_tool(() => {
-    expect run_command("lab --device 4MB").stdout.lines()[3].starts_with("Best with")
-    expect run_command("lab --device 4MB --all").stdout.lines()[3].starts_with("Rank")
+    expect run_command("sensors.txt --device 4MB").stdout.lines()[3].starts_with("Best with")
+    expect run_command("sensors.txt --device 4MB --all").stdout.lines()[3].starts_with("Rank")
 
-    few = run_command("lab --device 4MB --block-size 512 --inline 0")
+    few = run_command("sensors.txt --device 4MB --block-size 512 --inline 0")
     expect few.stdout.lines()[3].starts_with("Rank")
 
     counts = List.filled_by(13, index => "--records {500 + index}").join(" ")
-    thirteen = run_command("lab --device 4MB --block-size 512 --inline 0 --pointers chain {counts}")
+    thirteen =
+      run_command("sensors.txt --device 4MB --block-size 512 --inline 0 --pointers chain {counts}")
     expect thirteen.stdout.lines()[3].starts_with("Best with")
   })
 }
@@ -168,33 +139,30 @@ test "the usual choices and memory are those that README.md gives" with scenario
     records = ["fitted", "1/4KiB", "1/16KiB", "1/64KiB"].map(rule => "--records {rule}")
     schemes = "--pointers extents --pointers indirect --pointers chain"
     named = "{(blocks + inline + records).join(" ")} {schemes}"
-    expect run_command("lab --device 1GB --no-build")
-      == run_command("lab --device 1GB --no-build {named}")
+    expect run_command("sensors.txt --device 1GB --no-build")
+      == run_command("sensors.txt --device 1GB --no-build {named}")
     expect run_command("--help").stdout.contains("1GiB")
     expect run_command("--help").stdout.contains("--memory SIZE")
   })
 }
 
-const example_lab: [u8] = embed "../examples/lab.txt"
-const example_fast: [u8] = embed "../examples/fast.txt"
-
 test "the examples in README.md" with scenarios {
   with_tool(() => {
     command = "- --device 4TB --no-build"
-    expect run_command(command, input: example_lab).stdout.contains("""
+    expect run_command(command, input: lab_txt).stdout.contains("""
       Recommended: 512B blocks, 256-byte records with 224 bytes inline, extents
       It holds 1,293 days. On day 1,294 it runs out of records and blocks.
       Records used: 523,924,894 of 524,252,379 (99.9%)
       Blocks used: 7,543,623,238 of 7,548,338,468 (99.9%)
       """)
 
-    expect run_command("{command} --round 10_000_000", input: example_lab).stdout
-      == run_command(command, input: example_lab).stdout
-    expect run_command("{command} --records 520_000_000", input: example_lab).stdout
+    expect run_command("{command} --round 10_000_000", input: lab_txt).stdout
+      == run_command(command, input: lab_txt).stdout
+    expect run_command("{command} --records 520_000_000", input: lab_txt).stdout
       .contains("It holds 1,283 days.")
 
     usual = "{command} --block-size 4KiB --inline 0 --records 1/16KiB"
-    text = run_command(usual, input: example_lab).stdout
+    text = run_command(usual, input: lab_txt).stdout
     expect text.contains("It holds 602 days. On day 603 it runs out of records.\n")
     expect text.lines().any(line => line.starts_with("Blocks used") and line.contains("(68."))
   })
@@ -219,21 +187,21 @@ test "the limits in README.md" with scenarios {
 
 test "a device that holds no day exits with 1, and nothing is recommended" with scenarios {
   with_tool(() => {
-    result = run_command("lab --device 100kB")
+    result = run_command("sensors.txt --device 100kB")
     expect result.exit_code == 1 and result.stderr == "advisor: no candidate holds a whole day\n"
     expect not result.stdout.contains("Recommended")
 
-    unformatted = run_command("lab --device 0")
+    unformatted = run_command("sensors.txt --device 0")
     expect unformatted.exit_code == 1 and unformatted.stderr.contains("can be formatted")
   })
 }
 
 test "the winner is built, and the report says at what size" with scenarios {
   with_tool(() => {
-    full = run_command("lab --device 4MB")
+    full = run_command("sensors.txt --device 4MB")
     expect full.exit_code == 0 and full.stdout.contains("Built at full size.")
 
-    model = run_command("lab --device 4GB --memory 1MB")
+    model = run_command("sensors.txt --device 4GB --memory 1MB")
     expect model.exit_code == 0 and model.stdout.contains("Built as a scale model")
     expect not model.stdout.contains("Built at full size")
   })
@@ -241,7 +209,7 @@ test "the winner is built, and the report says at what size" with scenarios {
 
 test "a scale model's figures are those of a device of that size" with scenarios {
   with_tool(() => {
-    one_layout = "lab --block-size 512 --inline 224 --pointers extents"
+    one_layout = "sensors.txt --block-size 512 --inline 224 --pointers extents"
     model = run_command("{one_layout} --device 64MB --records 8000 --memory 1MB").stdout
     small = run_command("{one_layout} --device 16MB --records 2000").stdout
     (_, some(figures)) = small.cut_text("Built at full size.\n") else panic("it was built")
@@ -256,15 +224,16 @@ test "a scale model's figures are those of a device of that size" with scenarios
 test "the build says what the extra day ran out of" with scenarios {
   with_tool(() => {
     (records, resource) = each((500, "records"), (15_000, "blocks"))
-    expect run_command("lab --device 4MB --block-size 512 --inline 224 --records {records}").stdout
-      .ends_with("one more day ran out of {resource}.\n")
+    expect run_command(
+      "sensors.txt --device 4MB --block-size 512 --inline 224 --records {records}"
+    ).stdout.ends_with("one more day ran out of {resource}.\n")
   })
 }
 
 test "a scale model runs out of what the report says that the winner does" with scenarios {
   with_tool(() => {
     (options, input, resource) = each(
-      ("--block-size 512 --inline 0 --pointers chain --records 1/2KiB", lab, "blocks"),
+      ("--block-size 512 --inline 0 --pointers chain --records 1/2KiB", sensors_txt, "blocks"),
       ("--block-size 1KiB --inline 32 --pointers extents", "1 file name 1 size 0", "records"),
     )
     text = run_command("- --device 64TB --memory 1MB {options}", input: input).stdout
@@ -290,10 +259,10 @@ test "the report says so if a model can't run out as the winner does" with scena
 
 test "a winner that isn't built isn't said to be" with scenarios {
   with_tool(() => {
-    skipped = run_command("lab --device 4MB --no-build")
+    skipped = run_command("sensors.txt --device 4MB --no-build")
     expect skipped.exit_code == 0 and skipped.stdout.contains("Recommended")
     expect not skipped.stdout.contains("Built")
-    expect run_command("lab --device 4MB --memory 1kB") == CommandResult {
+    expect run_command("sensors.txt --device 4MB --memory 1kB") == CommandResult {
       exit_code: 3,
       stdout: skipped.stdout,
       stderr: "advisor: the winner wasn't built: that takes --memory 1MiB\n",
@@ -313,8 +282,10 @@ test "the memory that's asked for is enough, and a mebibyte less isn't" with sce
 
 test "a winner is built if a day fits in memory, however large its device is" with scenarios {
   with_tool(() => {
-    (options, input) =
-      each(("--records 300", lab), ("--block-size 512 --pointers chain", "1 file name 9 size 1MB"))
+    (options, input) = each(
+      ("--records 300", sensors_txt),
+      ("--block-size 512 --pointers chain", "1 file name 9 size 1MB"),
+    )
     result = run_command("- --device 64PiB --memory 1MB {options}", input: input)
     expect result.stderr == "" and result.exit_code == 0
     expect result.stdout.contains("Built as a scale model")
@@ -326,7 +297,7 @@ const layout = small_layout(:extents, 224)
 // No input can cause a mismatch, so these build a forecast that's for another workload.
 test "a volume that isn't as forecast exits with 4, and isn't said to be built" with scenarios {
   wrong = forecast_of("1 file name 9 size 900", layout, 100_000)
-  described = workload.parse(lab)
+  described = workload.parse(sensors_txt)
   scenarios.run(
     () => build_each(
       [Filling { name: none, workload: described, forecast: wrong }],
@@ -348,7 +319,7 @@ test "a mismatch names its workload and exits with 4, even after a 3" with scena
   (one_file, many_files) = ("1 file name 9 size 900", "1_000_000 files name 9 size 0")
   one = workload.parse(one_file)
   many = workload.parse(many_files)
-  described = workload.parse(lab)
+  described = workload.parse(sensors_txt)
   too_large = Filling {
     name: "many",
     workload: many,
@@ -356,7 +327,7 @@ test "a mismatch names its workload and exits with 4, even after a 3" with scena
   }
 
   sound = Filling { name: "one", workload: one, forecast: forecast_of(one_file, layout, 100_000) }
-  wrong = Filling { name: "lab", workload: described, forecast: sound.forecast }
+  wrong = Filling { name: "sensors.txt", workload: described, forecast: sound.forecast }
   scenarios.run(
     () => build_each([too_large, sound, wrong, too_large], 1 << 20, held: 0),
     autostart: false,
@@ -367,17 +338,19 @@ test "a mismatch names its workload and exits with 4, even after a 3" with scena
 
       [first, second] = result.stderr.lines() else panic("a mismatch ends the run")
       expect first.starts_with("advisor: many: the winner wasn't built: that takes --memory ")
-      expect second.starts_with("advisor: lab: this is a bug: the built volume isn't as forecast: ")
+      expect second.starts_with(
+        "advisor: sensors.txt: this is a bug: the built volume isn't as forecast: "
+      )
     },
   )
 }
 
 test "a build gets only the memory that isn't held, and asks for both" with scenarios {
-  described = workload.parse(lab)
+  described = workload.parse(sensors_txt)
   filling = Filling {
     name: none,
     workload: described,
-    forecast: forecast_of(lab, layout, 4_000_000),
+    forecast: forecast_of(sensors_txt, layout, 4_000_000),
   }
 
   (memory, code, expected) = each(
@@ -400,18 +373,18 @@ fn print_argument_sizes() -> u8 {
 test "the arguments that count as held are the same with any --memory" with scenarios {
   memory = each("", "--memory 1 ", "--memory 1000MiB ", "--memory=1000MiB ")
   scenarios.run(print_argument_sizes, autostart: false, () => {
-    expect run_command("lab {memory}--device 40MB").stdout == "[3, 8, 4]\n"
+    expect run_command("sensors.txt {memory}--device 40MB").stdout == "[11, 8, 4]\n"
   })
 }
 
 test "a wrong option exits with 2" with scenarios {
   with_tool(() => {
     for option in ["--block-size 1000", "--inline -1", "--pointers tree", "--records 0"] {
-      result = run_command("lab --device 4MB {option}")
+      result = run_command("sensors.txt --device 4MB {option}")
       expect result.exit_code == 2 and result.stderr.contains(option.cut(' ').0)
     }
 
-    expect run_command("lab").exit_code == 2
+    expect run_command("sensors.txt").exit_code == 2
   })
 }
 
@@ -430,7 +403,7 @@ test "an option that takes one value can't be given twice, and nothing is read" 
 
 test "a reader that goes away ends the tool with 141" with scenarios {
   with_tool(() => {
-    process = start_command("lab --device 4MB")
+    process = start_command("sensors.txt --device 4MB")
     process.close_output()
     expect process.wait_for_exit(1m) == 141
   })
@@ -504,7 +477,7 @@ test "the best for a workload alone is what the same options recommend for it" w
   with_tool(() => {
     options =
       "--device 9MB --no-build {each("--all", "--records 1/16KiB", "--block-size 4KiB --inline 0")}"
-    names = ["small.txt", "lab", "large.txt"]
+    names = ["small.txt", "sensors.txt", "large.txt"]
     expected = names.map(name => {
       (_, some(rest)) =
         run_command("{name} {options}").stdout.cut_text("It holds ") else panic("it holds a day")
@@ -590,8 +563,6 @@ test "candidates that hold no day of every workload are listed, and it exits wit
     }
   })
 }
-
-const one_kib_layout = "--block-size 1024 --inline 224 --pointers extents"
 
 test "--round takes a count of at least 1, and --help shows it" with scenarios {
   with_tool(() => {
@@ -681,7 +652,7 @@ test "a half is rounded up, and the rounded volume is built" with scenarios {
 test "a rounded volume can run out of blocks alone" with scenarios {
   with_tool(() => {
     result = run_command(
-      "day.txt --device 200000000 {one_kib_layout} " + "--records fitted --round 1000 --no-build"
+      "day.txt --device 200000000 {one_kib_layout} --records fitted --round 1000 --no-build"
     )
     expect result.stdout.contains("On day 131 it runs out of blocks.")
     expect result == CommandResult { stdout: whole_report("rounded_out_of_blocks.txt") }
@@ -703,7 +674,7 @@ test "a count is rounded once for several workloads, and built for each" with sc
 test "a count that's already round isn't said to be rounded" with scenarios {
   with_tool(() => {
     result = run_command(
-      "day.txt --device 20200000 {one_kib_layout} " + "--records fitted --round 100 --no-build"
+      "day.txt --device 20200000 {one_kib_layout} --records fitted --round 100 --no-build"
     )
     expect result.stdout.contains(" of 13,800 ") and not result.stdout.contains("Rounded")
     expect result == CommandResult { stdout: whole_report("already_round.txt") }
@@ -724,7 +695,7 @@ test "a winner that came from a number isn't rounded" with scenarios {
 test "a winner that came from a ratio isn't rounded" with scenarios {
   with_tool(() => {
     result = run_command(
-      "day.txt --device 23200000 {one_kib_layout} " + "--records 1/1500 --round 100 --no-build"
+      "day.txt --device 23200000 {one_kib_layout} --records 1/1500 --round 100 --no-build"
     )
     expect result.stdout.contains(" of 15,466 ") and not result.stdout.contains("Rounded")
     expect result == CommandResult { stdout: whole_report("ratio_not_rounded.txt") }
@@ -734,8 +705,7 @@ test "a winner that came from a ratio isn't rounded" with scenarios {
 test "short workloads each get a model with all of --memory" with scenarios {
   with_tool(() => {
     result = run_command(
-      "day.txt busy.txt --device 1000000000 --block-size 1024 --inline 224 "
-        + "--pointers extents --records fitted --memory 3MB"
+      "day.txt busy.txt --device 1000000000 {one_kib_layout} --records fitted --memory 3MB"
     )
     expect result.stdout.count("Built as a scale model, of 7,812,096 bytes") == 2
     expect result == CommandResult { stdout: whole_report("models_with_all_memory.txt") }
@@ -785,8 +755,7 @@ test "a tie in a row goes to the value that was given first" with scenarios {
 test "the whole report when a count can't be rounded" with scenarios {
   with_tool(() => {
     result = run_command(
-      "day.txt --device 23200000 --block-size 1024 --inline 224 --pointers extents "
-        + "--records fitted --round 5000 --no-build"
+      "day.txt --device 23200000 {one_kib_layout} --records fitted --round 5000 --no-build"
     )
     expect result == CommandResult {
       stdout: whole_report("rounding_refused.txt"),

@@ -5,6 +5,12 @@ import ./geometry { Layout, Scheme }
 import ./record_rule { RecordRule }
 import ./workload { NameSize }
 
+pub const lab_txt: [u8] = embed "../examples/lab.txt"
+pub const fast_txt: [u8] = embed "../examples/fast.txt"
+
+pub const sensors_txt =
+  "4 folders name 7\n  50 files name 28 size 180\n  1 file name 12 size 20kB\n"
+
 // A day of this takes 1,045 records.
 pub const day_txt =
   "4 folders name 6\n  250 files name 20 size 180\n  10 files name 12 size 30000\n"
