@@ -5,56 +5,17 @@ import system
 import tasks
 import ./advice { Advice, Candidate, Choices }
 import ./forecast { Forecast }
-import ./geometry { BlockSize, RecordCount, Scheme }
+import ./geometry { RecordCount }
+import ./options { Options }
 import ./promise { Promise }
-import ./record_rule { RecordRule, Rounding }
+import ./record_rule { Rounding }
 import ./report
 import ./scale { TooLarge }
 import ./trial { Mismatch }
-import ./units { ByteSize }
 import ./workload { Invalid, Workload }
 
 // A list of this many is no longer than a list of the best for each choice would be.
 const few_candidates = 12
-
-type BlockOption = ByteSize
-  where BlockSize.of(it.bytes) is not none, "must be a power of two from 512 to 1MiB"
-
-type WorkloadFiles = List<cli.FileOrDash> where it.size > 0
-
-// Finds the volume geometry that holds the most days of a workload, and checks it by building it.
-// WORKLOAD is a file, or - for standard input, that describes one day in lines such as
-// `24 folders name 7` and, indented under it, `5000 files name 28 size 180`. Where an option can be
-// repeated, repeat it to compare several values, or leave it out to compare the usual ones.
-// Give several workloads, as in `advisor lab.txt fast.txt --device 4TB`, to find the one format
-// that's sure to hold the most days of any mix of them. Only one of them can be -.
-// --memory covers each build together with the workloads that were read and the command line.
-// Reading and comparing aren't limited by it.
-data Options {
-  workloads: WorkloadFiles,
-  device: ByteSize,  // the size of the device, such as 4TB or 512GiB
-  block_size: List<BlockOption>,  // a block size to try, such as 4KiB
-  inline: List<ByteSize>,  // how many bytes of a small file a record can hold
-  pointers: List<Scheme>,  // a pointer scheme to try
-  records: List<RecordRule>,  // a record count to try: fitted, a number, or a ratio such as 1/16KiB
-  round: Rounding?,  // round a fitted record count to the nearest multiple, unless that costs a day
-  all: Bool,  // list every candidate
-
-  // about how much memory the whole run may use while it builds
-  memory: ByteSize = ByteSize { bytes: 1 << 30 },
-  no_build: Bool,  // only compare
-} where workloads.count(file => file.file() is none) <= 1, "- can be given only once"
-
-Options is cli.Cli {
-  workloads as "WORKLOAD",
-  device as "--device SIZE",
-  block_size as "--block-size SIZE",
-  inline as "--inline SIZE",
-  pointers as "--pointers",
-  records as "--records COUNT",
-  round as "--round COUNT",
-  memory as "--memory SIZE"
-}
 
 table Exit  | code: u8 {
   done      | 0
@@ -68,20 +29,6 @@ type BadWorkload { message: LogLine }
 
 // The winner, filled with one workload alone.
 data Filling { name: Str?, workload: read Workload, forecast: Forecast }
-
-fn Options.choices(self) -> Choices {
-  usual = Choices {}
-  Choices {
-    block_sizes: given_or(@block_size.map(size => BlockSize(size.bytes)), usual.block_sizes),
-    inline_sizes: given_or(@inline.map(size => size.bytes), usual.inline_sizes),
-    schemes: given_or(@pointers, usual.schemes),
-    record_rules: given_or(@records, usual.record_rules),
-  }
-}
-
-fn given_or<T: Key + Copy>(given: [T], usual: [T]) -> List<T> {
-  Set.of(if given.is_empty() { usual } else { given }).keys()
-}
 
 // This leaves out --memory, so that giving what was asked for doesn't change what's needed.
 fn argument_sizes() -> List<Size> {
@@ -205,7 +152,7 @@ fn main() -> u8 {
       }
   }
 
-  options = cli.read<Options>("advisor", reject_repeats: true) catch e { return cli.report(e) }
+  options = Options.read() catch e { return cli.report(e) }
   workloads = read_workloads(options.workloads) catch e { return complain(:bad_input, e.message) }
 
   // This takes some memory itself, so it's done before there are candidates to add to.

@@ -3,6 +3,7 @@ import runtime
 import server/scenarios { CommandResult, run_command, start_command }
 import ./command { lines_starting, one_kib_layout, whole_report, with_tool }
 import ./cost
+import ./geometry { Scheme }
 import ./samples { forecast_of, lab_txt, sensors_txt, small_layout }
 
 test "the workload comes from a file or from standard input" with scenarios {
@@ -127,22 +128,6 @@ test "a candidate takes about as long among thousands as among a hundred" with s
     run = each("large.txt", "large.txt --all", "large.txt large.txt")
     command = "{run} --device 1GB --no-build --block-size 64KiB --pointers extents {fixed}"
     expect steps_per_candidate(command, swept, 4000) < 2 * steps_per_candidate(command, swept, 100)
-  })
-}
-
-test "the usual choices and memory are those that README.md gives" with scenarios {
-  with_tool(() => {
-    blocks = ["512", "1KiB", "2KiB", "4KiB", "8KiB", "16KiB", "32KiB", "64KiB"].map(
-      size => "--block-size {size}"
-    )
-    inline = [32, 64, 128, 256, 512, 1024, 2048, 4096].map(record => "--inline {record - 32}")
-    records = ["fitted", "1/4KiB", "1/16KiB", "1/64KiB"].map(rule => "--records {rule}")
-    schemes = "--pointers extents --pointers indirect --pointers chain"
-    named = "{(blocks + inline + records).join(" ")} {schemes}"
-    expect run_command("sensors.txt --device 1GB --no-build")
-      == run_command("sensors.txt --device 1GB --no-build {named}")
-    expect run_command("--help").stdout.contains("1GiB")
-    expect run_command("--help").stdout.contains("--memory SIZE")
   })
 }
 
@@ -377,52 +362,11 @@ test "the arguments that count as held are the same with any --memory" with scen
   })
 }
 
-test "a wrong option exits with 2" with scenarios {
-  with_tool(() => {
-    for option in ["--block-size 1000", "--inline -1", "--pointers tree", "--records 0"] {
-      result = run_command("sensors.txt --device 4MB {option}")
-      expect result.exit_code == 2 and result.stderr.contains(option.cut(' ').0)
-    }
-
-    expect run_command("sensors.txt").exit_code == 2
-  })
-}
-
-test "an option that takes one value can't be given twice, and nothing is read" with scenarios {
-  with_tool(() => {
-    (options, name) = each(
-      ("--device 4TB --device 1TB --no-build", "--device"),
-      ("--device=4TB --device 4TB --no-build", "--device"),
-      ("--round 1000 --device 200MB --round 100 --no-build", "--round"),
-      ("--device 20MB --memory 64MiB --memory 64MiB", "--memory"),
-    )
-    expect run_command("{each("described.txt", "missing.txt")} {options}")
-      == CommandResult { exit_code: 2, stderr: "advisor: {name} was given twice (see --help)\n" }
-  })
-}
-
 test "a reader that goes away ends the tool with 141" with scenarios {
   with_tool(() => {
     process = start_command("sensors.txt --device 4MB")
     process.close_output()
     expect process.wait_for_exit(1m) == 141
-  })
-}
-
-test "--help says what --memory covers" with scenarios {
-  with_tool(() => {
-    help = run_command("--help").stdout
-    expect help.contains("the whole run may use while it builds")
-    expect help.contains("--memory covers each build together with the workloads")
-    expect help.contains("Reading and comparing aren't limited")
-  })
-}
-
-test "--help shows how to give several workloads" with scenarios {
-  with_tool(() => {
-    help = run_command("--help").stdout
-    expect help.starts_with("usage: advisor [options] WORKLOAD...\n")
-    expect help.contains("advisor lab.txt fast.txt --device 4TB")
   })
 }
 
@@ -564,9 +508,8 @@ test "candidates that hold no day of every workload are listed, and it exits wit
   })
 }
 
-test "--round takes a count of at least 1, and --help shows it" with scenarios {
+test "--round takes a count of at least 1" with scenarios {
   with_tool(() => {
-    expect run_command("--help").stdout.contains("--round COUNT")
     for count in ["0", "-100", "1.5", "1,000", "1kB", "fitted", "_", "''", ""] {
       result = run_command("day.txt --device 23200000 --round {count}")
       expect result.exit_code == 2 and result.stdout == "" and result.stderr.contains("--round")
@@ -765,16 +708,6 @@ test "the whole report when a count can't be rounded" with scenarios {
   })
 }
 
-test "--all and --no-build can be given twice" with scenarios {
-  with_tool(() => {
-    once = "day.txt --device 23200000 --block-size 512 --block-size 1024 --inline 0 --inline 224 "
-      + "--pointers extents --pointers chain --records fitted --records 1/4096 --all --no-build"
-    result = run_command("{once} --all --no-build")
-    expect result == run_command(once)
-    expect result == CommandResult { stdout: whole_report("flags_given_twice.txt") }
-  })
-}
-
 test "a workload can mix line ends, tabs, comments, empty bins and units" with scenarios {
   with_tool(() => {
     result = run_command(
@@ -833,12 +766,5 @@ test "a line that's level with no earlier one exits with 2" with scenarios {
       stderr: "advisor: line 3: a line must be level with an earlier one, "
         + "or indented under a line of folders\n",
     }
-  })
-}
-
-test "a size with a point exits with 2" with scenarios {
-  with_tool(() => {
-    result = run_command("day.txt --device 1.5TB")
-    expect result.exit_code == 2 and result.stdout == "" and result.stderr.contains("--device")
   })
 }
