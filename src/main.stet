@@ -1,18 +1,18 @@
 // The command line of the volume geometry advisor.
 import cli
 import io
-import system
 import tasks
 import ./advice { Advice, Candidate, Choices }
 import ./forecast { Forecast }
 import ./geometry { RecordCount }
+import ./input { Names, read_workloads }
 import ./options { Options }
 import ./promise { Promise }
 import ./record_rule { Rounding }
 import ./report
 import ./scale { TooLarge }
 import ./trial { Mismatch }
-import ./workload { Invalid, Workload }
+import ./workload { Workload }
 
 // A list of this many is no longer than a list of the best for each choice would be.
 const few_candidates = 12
@@ -25,10 +25,8 @@ table Exit  | code: u8 {
   mismatch  | 4
 }
 
-type BadWorkload { message: LogLine }
-
 // The winner, filled with one workload alone.
-data Filling { name: Str?, workload: read Workload, forecast: Forecast }
+data Filling { workload: read Workload, forecast: Forecast }
 
 // This leaves out --memory, so that giving what was asked for doesn't change what's needed.
 fn argument_sizes() -> List<Size> {
@@ -48,52 +46,7 @@ fn full_path_size(file: cli.FileOrDash) -> Int {
   full_path.size
 }
 
-// A lone workload needs no name to tell it from the others.
-fn name_at(files: [cli.FileOrDash], at: Size) -> Str? {
-  if files.size > 1 { files[at].text() } else { none }
-}
-
-// A name that's repeated is read only once, since it may be a pipe.
-fn read_workloads(files: [cli.FileOrDash]) -> List<Workload> {
-  claim if succeeds {
-    result.size == files.size and every workload in result {
-      any read_workload(_) returned parsed { identical(parsed, workload) }
-    }
-  }
-
-  var workloads = List<Workload>(), first_at = Map<Text, Size>()
-  for at, file in files {
-    first = first_at.get_or_insert(file.text(), at)
-    if first < at {
-      workloads.push(workloads[first])
-      continue
-    }
-
-    workload = read_workload(file) catch e {
-      fail BadWorkload {
-        message: match e {
-          io.Error(unreadable) => "{unreadable}"  // This has the file's name already.
-          Invalid(invalid) => about(name_at(files, at), "{invalid}")
-        },
-      }
-    }
-
-    // Copying drops the lists' spare room, which `scale.memory_held` doesn't count.
-    workloads.push(copy workload)
-  }
-
-  workloads
-}
-
-fn read_workload(file: cli.FileOrDash) -> Workload {
-  workload.parse(io.reader_or_stdin(file.path()).read_all().utf8_lossy())
-}
-
 fn complain(exit: Exit, message: LogLine) -> u8 { io.report(exit.code, "advisor: {message}") }
-
-fn about(name: Str?, message: LogLine) -> LogLine {
-  if name is some(typed) { "{system.unquoted_line(typed)}: {message}" } else { message }
-}
 
 fn main() -> u8 {
   // What's compared is the workloads that were read, on the device and with the choices asked for.
@@ -108,7 +61,7 @@ fn main() -> u8 {
 
   // What's recommended was tried, apart from the rounding that was asked for. Rounded or not, it
   // holds a day, and holds as many as any that was tried.
-  claim before recommend(winner, _, offered, unrounded) {
+  claim before recommend(winner, _, offered, unrounded, _) {
     winner.days > 0 and any advice.try_all(compared, _, _) returned all {
       compared == offered
         and (any cli.read<Options>(_, _, _, _, _) returned given {
@@ -122,7 +75,7 @@ fn main() -> u8 {
   }
 
   // Each workload has a forecast of its own on the recommended volume.
-  claim before recommend(winner, shown, _, _) {
+  claim before recommend(winner, shown, _, _, _) {
     any read_workloads(_) returned parsed {
       shown.size == parsed.size and every at, filling in shown {
         identical(filling.workload, parsed[at])
@@ -133,17 +86,17 @@ fn main() -> u8 {
   }
 
   // No workload is shown to last fewer days than were promised.
-  claim before recommend(winner, shown, _, _) {
+  claim before recommend(winner, shown, _, _, _) {
     every filling in shown { filling.forecast.usage.days >= winner.days }
   }
 
   // What's built is what was shown.
-  claim before build_each(built, _, _) {
-    any recommend(_, shown, _, _) returned _ { identical(built, shown) }
+  claim before build_each(built, _, _, _) {
+    any recommend(_, shown, _, _, _) returned _ { identical(built, shown) }
   }
 
   // The builds go by the --memory that was given, and allow for every workload that was read.
-  claim before build_each(_, memory, held) {
+  claim before build_each(_, memory, held, _) {
     (any cli.read<Options>(_, _, _, _, _) returned given { memory == given.memory.bytes })
       and any read_workloads(_) returned parsed {
         any scale.memory_held(counted, _, _) returned bytes {
@@ -154,6 +107,7 @@ fn main() -> u8 {
 
   options = Options.read() catch e { return cli.report(e) }
   workloads = read_workloads(options.workloads) catch e { return complain(:bad_input, e.message) }
+  names = Names.of(options.workloads)
 
   // This takes some memory itself, so it's done before there are candidates to add to.
   held = scale.memory_held(workloads, argument_sizes(), options.workloads.sum(full_path_size))
@@ -165,9 +119,7 @@ fn main() -> u8 {
     "no candidate can be formatted: a record has to fit in a block, and the tables on the device",
   )
 
-  for at, workload in workloads {
-    Console.print(report.each_day(name_at(options.workloads, at), workload))
-  }
+  for at, workload in workloads { Console.print(report.each_day(names.at(at), workload)) }
 
   lists_all = options.all or tried.size <= few_candidates
   Console.print("Candidates tried: {tried.size}\n")
@@ -178,12 +130,11 @@ fn main() -> u8 {
 
   recommended = round_if_asked(best.winner, options.round)
   fillings = List.filled_by(workloads.size, at => Filling {
-    name: name_at(options.workloads, at),
     workload: workloads[at],
     forecast: recommended.filled_with(workloads[at]),
   })
 
-  recommend(recommended.promise, fillings, choices, best.winner.promise.geometry.records)
+  recommend(recommended.promise, fillings, choices, best.winner.promise.geometry.records, names)
   if options.no_build { return Exit.done.code }
 
   // The builds share the memory with the input, but needn't with the candidates.
@@ -193,7 +144,7 @@ fn main() -> u8 {
   // Without a limit, the runtime keeps memory that was freed, even if a build can't use it again.
   // The limit only has it give that back, and never stops main.
   tasks.set_process_memory_limit(options.memory.bytes)
-  build_each(fillings, options.memory.bytes, held)
+  build_each(fillings, options.memory.bytes, held, names)
 }
 
 spec fn is_rounded_as_asked(shown: Promise, tried: Candidate, asked: Rounding?) -> Bool {
@@ -214,7 +165,13 @@ fn round_if_asked(winner: Candidate, asked: Rounding?) -> Candidate {
   winner
 }
 
-fn recommend(winner: Promise, fillings: [Filling], choices: Choices, unrounded: RecordCount) {
+fn recommend(
+  winner: Promise,
+  fillings: [Filling],
+  choices: Choices,
+  unrounded: RecordCount,
+  names: Names,
+) {
   claim before report.recommendation(shown) { shown == winner }
   claim before report.any_mix(shown) { shown == winner }
 
@@ -224,17 +181,17 @@ fn recommend(winner: Promise, fillings: [Filling], choices: Choices, unrounded: 
 
   // Each workload is described once, in the order given.
   claim describe.calls.size == fillings.size
-  claim before describe(shown, offered) {
+  claim before describe(shown, offered, _) {
     identical(shown, fillings[describe.calls.size]) and offered == choices
   }
 
   Console.print(report.recommendation(winner))
   if winner.geometry.records != unrounded { Console.print(report.rounded(unrounded, winner)) }
-  if fillings.size > 1 { Console.print(report.any_mix(winner)) }
-  for filling in fillings { describe(filling, choices) }
+  if names is :several(_) { Console.print(report.any_mix(winner)) }
+  for at, filling in fillings { describe(filling, choices, names.at(at)) }
 }
 
-fn describe(filling: Filling, choices: Choices) {
+fn describe(filling: Filling, choices: Choices, name: Str?) {
   // The days and the table of bytes are this workload's own.
   claim before report.days_and_use(shown) { shown == filling.forecast }
   claim before report.space_table(space) { space == filling.forecast.usage.space }
@@ -250,10 +207,10 @@ fn describe(filling: Filling, choices: Choices) {
   }
 
   forecast = filling.forecast
-  if filling.name is some(name) {
+  if name is some(typed) {
     alone = advice.best_days_alone(choices, filling.workload, forecast.geometry.device_size)
       else panic("what can be formatted doesn't depend on the workload")
-    Console.print(report.filled_with(name, forecast, alone))
+    Console.print(report.filled_with(typed, forecast, alone))
   } else {
     Console.print(report.days_and_use(forecast))
   }
@@ -261,7 +218,7 @@ fn describe(filling: Filling, choices: Choices) {
   Console.print(report.space_table(forecast.usage.space))
 }
 
-fn build_each(fillings: [Filling], memory: Size, held: Size) -> u8 {
+fn build_each(fillings: [Filling], memory: Size, held: Size, names: Names) -> u8 {
   // Each workload is built in turn with all of the memory that isn't held, and it's done only if
   // every build passed.
   claim before build(built, workload, allowed) {
@@ -275,23 +232,23 @@ fn build_each(fillings: [Filling], memory: Size, held: Size) -> u8 {
   claim (result != Exit.done.code) == (build failed _)
 
   var code = Exit.done.code, gap = ""
-  for filling in fillings {
+  for at, filling in fillings {
     summary = build(filling.forecast, filling.workload, max(memory - held, 0)) catch e {
       match e {
         TooLarge(model) => {
           needed = (held + model.needed).ceil_div(1 << 20)
           message: LogLine = "the winner wasn't built: that takes --memory {needed}MiB"
-          code = complain(:not_built, about(filling.name, message))
+          code = complain(:not_built, names.about(at, message))
           continue
         }
         Mismatch(reason) => {
           message: LogLine = "this is a bug: the built volume isn't as forecast: {reason}"
-          return complain(:mismatch, about(filling.name, message))
+          return complain(:mismatch, names.about(at, message))
         }
       }
     }
 
-    if filling.name is some(name) { Console.print("{gap}Build of {name}:") }
+    if names.at(at) is some(name) { Console.print("{gap}Build of {name}:") }
     Console.print(summary)
     gap = "\n"
   }

@@ -6,28 +6,6 @@ import ./cost
 import ./geometry { Scheme }
 import ./samples { forecast_of, lab_txt, sensors_txt, small_layout }
 
-test "the workload comes from a file or from standard input" with scenarios {
-  with_tool(() => {
-    expect run_command("sensors.txt --device 4MB").stdout
-      .starts_with("Each day: 204 files, 5 folders, 116,000 bytes\n")
-    expect run_command("- --device 4MB", input: sensors_txt)
-      == run_command("sensors.txt --device 4MB")
-  })
-}
-
-test "a workload that can't be read exits with 2" with scenarios {
-  with_tool(() => {
-    expect run_command("x --device 4MB")
-      == CommandResult { exit_code: 2, stderr: "advisor: \"x\": no such file or folder\n" }
-    expect run_command("- --device 4MB", input: "# Nothing yet.")
-      == CommandResult { exit_code: 2, stderr: "advisor: the workload has no files or folders\n" }
-    expect run_command("- --device 4MB", input: "\n1 folder name 0") == CommandResult {
-      exit_code: 2,
-      stderr: "advisor: line 2: a name is from 1 to 255 bytes long\n",
-    }
-  })
-}
-
 // forecast.tests works out this volume by hand. Under the chain scheme, its table takes a block.
 test "the whole report of a small volume" with scenarios {
   with_tool(() => {
@@ -285,9 +263,10 @@ test "a volume that isn't as forecast exits with 4, and isn't said to be built" 
   described = workload.parse(sensors_txt)
   scenarios.run(
     () => build_each(
-      [Filling { name: none, workload: described, forecast: wrong }],
+      [Filling { workload: described, forecast: wrong }],
       1 << 30,
       held: 0,
+      names: :lone,
     ),
     autostart: false,
     () => {
@@ -305,16 +284,14 @@ test "a mismatch names its workload and exits with 4, even after a 3" with scena
   one = workload.parse(one_file)
   many = workload.parse(many_files)
   described = workload.parse(sensors_txt)
-  too_large = Filling {
-    name: "many",
-    workload: many,
-    forecast: forecast_of(many_files, layout, 1 << 30),
-  }
+  too_large = Filling { workload: many, forecast: forecast_of(many_files, layout, 1 << 30) }
 
-  sound = Filling { name: "one", workload: one, forecast: forecast_of(one_file, layout, 100_000) }
-  wrong = Filling { name: "sensors.txt", workload: described, forecast: sound.forecast }
+  sound = Filling { workload: one, forecast: forecast_of(one_file, layout, 100_000) }
+  wrong = Filling { workload: described, forecast: sound.forecast }
   scenarios.run(
-    () => build_each([too_large, sound, wrong, too_large], 1 << 20, held: 0),
+    () => build_each([too_large, sound, wrong, too_large], 1 << 20, held: 0, names: :several([
+      "many", "one", "sensors.txt", "many",
+    ])),
     autostart: false,
     () => {
       result = run_command("")
@@ -332,11 +309,7 @@ test "a mismatch names its workload and exits with 4, even after a 3" with scena
 
 test "a build gets only the memory that isn't held, and asks for both" with scenarios {
   described = workload.parse(sensors_txt)
-  filling = Filling {
-    name: none,
-    workload: described,
-    forecast: forecast_of(sensors_txt, layout, 4_000_000),
-  }
+  filling = Filling { workload: described, forecast: forecast_of(sensors_txt, layout, 4_000_000) }
 
   (memory, code, expected) = each(
     (0, 3, "advisor: the winner wasn't built: that takes --memory 101MiB\n"),
@@ -344,10 +317,14 @@ test "a build gets only the memory that isn't held, and asks for both" with scen
     (101 << 20, 0, "Built as a scale model"),
     (104 << 20, 0, "Built at full size"),
   )
-  scenarios.run(() => build_each([filling], memory, held: 100 << 20), autostart: false, () => {
-    result = run_command("")
-    expect result.exit_code == code and (result.stdout + result.stderr).starts_with(expected)
-  })
+  scenarios.run(
+    () => build_each([filling], memory, held: 100 << 20, names: :lone),
+    autostart: false,
+    () => {
+      result = run_command("")
+      expect result.exit_code == code and (result.stdout + result.stderr).starts_with(expected)
+    },
+  )
 }
 
 fn print_argument_sizes() -> u8 {
@@ -367,32 +344,6 @@ test "a reader that goes away ends the tool with 141" with scenarios {
     process = start_command("sensors.txt --device 4MB")
     process.close_output()
     expect process.wait_for_exit(1m) == 141
-  })
-}
-
-test "the first workload that can't be read is named, and nothing is printed" with scenarios {
-  with_tool(() => {
-    (names, message) = each(
-      ("small.txt typo.txt missing.txt", "typo.txt: line 2: a name is from 1 to 255 bytes long"),
-      ("small.txt missing.txt typo.txt", "\"missing.txt\": no such file or folder"),
-      ("small.txt small.txt - typo.txt", "-: the workload has no files or folders"),
-      ("'día libre' small.txt", "día libre: the workload has no files or folders"),
-    )
-    expect run_command("{names} --device 2MB")
-      == CommandResult { exit_code: 2, stderr: "advisor: {message}\n" }
-  })
-}
-
-test "there has to be a workload, and standard input can be only one" with scenarios {
-  with_tool(() => {
-    names = each("- -", "- small.txt -")
-    expect run_command("{names} --device 2MB", input: "200 files name 12 size 90\n")
-      == CommandResult { exit_code: 2, stderr: "advisor: - can be given only once (see --help)\n" }
-
-    expect run_command("--device 2MB") == CommandResult {
-      exit_code: 2,
-      stderr: "advisor: too few arguments for WORKLOAD...: expected at least 1 (see --help)\n",
-    }
   })
 }
 
@@ -708,19 +659,6 @@ test "the whole report when a count can't be rounded" with scenarios {
   })
 }
 
-test "a workload can mix line ends, tabs, comments, empty bins and units" with scenarios {
-  with_tool(() => {
-    result = run_command(
-      "- --device 40MiB --block-size 8KiB --inline 200 --pointers chain --records fitted",
-      input: "\u{feff}# One day\r\n3 folders name 7  # instruments\r\t1_200 files name 28 size 180B\r\n"
-        + "\t0 files name 9 size 1PiB\n\n\t2 folder name 4\r\t\t1 file name 9 size 20KiB\r\n"
-        + "2 files name 12 size 1mb",
-    )
-    expect result.stdout.starts_with("Each day: 3,608 files, 10 folders, 2,770,880 bytes\n")
-    expect result == CommandResult { stdout: whole_report("every_spelling.txt") }
-  })
-}
-
 test "the part of a device that's beyond 32-bit pointers is overhead" with scenarios {
   with_tool(() => {
     result = run_command(
@@ -754,17 +692,6 @@ test "a record that fits no block exits with 1, and nothing is printed" with sce
       exit_code: 1,
       stderr: "advisor: no candidate can be formatted: a record has to fit in a block, "
         + "and the tables on the device\n",
-    }
-  })
-}
-
-test "a line that's level with no earlier one exits with 2" with scenarios {
-  with_tool(() => {
-    text = "4 folders name 6\n    250 files name 20 size 180\n  10 files name 12 size 30000\n"
-    expect run_command("- --device 1GB", input: text) == CommandResult {
-      exit_code: 2,
-      stderr: "advisor: line 3: a line must be level with an earlier one, "
-        + "or indented under a line of folders\n",
     }
   })
 }
