@@ -48,7 +48,7 @@ pub fn read_workloads(files: [cli.FileOrDash]) -> List<Workload> {
       }
     }
 
-    // Copying drops the lists' spare room, which `scale.memory_held` doesn't count.
+    // Copying drops the lists' spare room, which memory.stet doesn't count.
     workloads.push(copy workload)
   }
 

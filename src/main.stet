@@ -1,11 +1,11 @@
 // The command line of the volume geometry advisor.
 import cli
 import io
-import tasks
 import ./advice { Advice, Candidate, Choices }
 import ./forecast { Forecast }
 import ./geometry { RecordCount }
 import ./input { Names, read_workloads }
+import ./memory { Budget }
 import ./options { Options }
 import ./promise { Promise }
 import ./record_rule { Rounding }
@@ -27,24 +27,6 @@ table Exit  | code: u8 {
 
 // The winner, filled with one workload alone.
 data Filling { workload: read Workload, forecast: Forecast }
-
-// This leaves out --memory, so that giving what was asked for doesn't change what's needed.
-fn argument_sizes() -> List<Size> {
-  var sizes = List<Size>(), is_memory_value = false
-  for argument in Env.args() {
-    if not (is_memory_value or argument.starts_with("--memory")) { sizes.push(argument.size) }
-    is_memory_value = argument == "--memory"
-  }
-
-  sizes
-}
-
-// Standard input has no full path. If there's none to be found, as for a pipe, the name stands in.
-fn full_path_size(file: cli.FileOrDash) -> Int {
-  path = file.path() else return 0
-  full_path = io.real_path(path) catch _ { return file.text().size }
-  full_path.size
-}
 
 fn complain(exit: Exit, message: LogLine) -> u8 { io.report(exit.code, "advisor: {message}") }
 
@@ -91,16 +73,16 @@ fn main() -> u8 {
   }
 
   // What's built is what was shown.
-  claim before build_each(built, _, _, _) {
+  claim before build_each(built, _, _) {
     any recommend(_, shown, _, _, _) returned _ { identical(built, shown) }
   }
 
   // The builds go by the --memory that was given, and allow for every workload that was read.
-  claim before build_each(_, memory, held, _) {
-    (any cli.read<Options>(_, _, _, _, _) returned given { memory == given.memory.bytes })
+  claim before build_each(_, budget, _) {
+    (any cli.read<Options>(_, _, _, _, _) returned given { budget.limit == given.memory.bytes })
       and any read_workloads(_) returned parsed {
-        any scale.memory_held(counted, _, _) returned bytes {
-          bytes == held and identical(counted, parsed)
+        any memory.held_by(counted, _, _) returned bytes {
+          bytes == budget.held and identical(counted, parsed)
         }
       }
   }
@@ -110,7 +92,7 @@ fn main() -> u8 {
   names = Names.of(options.workloads)
 
   // This takes some memory itself, so it's done before there are candidates to add to.
-  held = scale.memory_held(workloads, argument_sizes(), options.workloads.sum(full_path_size))
+  budget = Budget.of(options, workloads)
 
   choices = options.choices()
   tried = advice.try_all(choices, workloads, options.device.bytes)
@@ -141,10 +123,8 @@ fn main() -> u8 {
   _ = take tried
   _ = take best
 
-  // Without a limit, the runtime keeps memory that was freed, even if a build can't use it again.
-  // The limit only has it give that back, and never stops main.
-  tasks.set_process_memory_limit(options.memory.bytes)
-  build_each(fillings, options.memory.bytes, held, names)
+  budget.give_back_freed_memory()
+  build_each(fillings, budget, names)
 }
 
 spec fn is_rounded_as_asked(shown: Promise, tried: Candidate, asked: Rounding?) -> Bool {
@@ -218,14 +198,14 @@ fn describe(filling: Filling, choices: Choices, name: Str?) {
   Console.print(report.space_table(forecast.usage.space))
 }
 
-fn build_each(fillings: [Filling], memory: Size, held: Size, names: Names) -> u8 {
+fn build_each(fillings: [Filling], budget: Budget, names: Names) -> u8 {
   // Each workload is built in turn with all of the memory that isn't held, and it's done only if
   // every build passed.
   claim before build(built, workload, allowed) {
     filling = fillings[build.calls.size]
     built == filling.forecast
       and identical(workload, filling.workload)
-      and allowed == max(memory - held, 0)
+      and allowed == max(budget.limit - budget.held, 0)
   }
 
   claim if result != Exit.mismatch.code { build.calls.size == fillings.size }
@@ -233,10 +213,10 @@ fn build_each(fillings: [Filling], memory: Size, held: Size, names: Names) -> u8
 
   var code = Exit.done.code, gap = ""
   for at, filling in fillings {
-    summary = build(filling.forecast, filling.workload, max(memory - held, 0)) catch e {
+    summary = build(filling.forecast, filling.workload, budget.left_for_a_build()) catch e {
       match e {
         TooLarge(model) => {
-          needed = (held + model.needed).ceil_div(1 << 20)
+          needed = budget.limit_that_leaves(model.needed).ceil_div(1 << 20)
           message: LogLine = "the winner wasn't built: that takes --memory {needed}MiB"
           code = complain(:not_built, names.about(at, message))
           continue

@@ -233,16 +233,6 @@ test "a winner that isn't built isn't said to be" with scenarios {
   })
 }
 
-test "the memory that's asked for is enough, and a mebibyte less isn't" with scenarios {
-  with_tool(() => {
-    command = "- --device 6MB --block-size 4KiB --inline 4064 --pointers extents --records 700"
-    input = "600 files name 9 size 0"
-    expect run_command("{command} --memory 2MiB", input: input).stderr
-      == "advisor: the winner wasn't built: that takes --memory 3MiB\n"
-    expect run_command("{command} --memory 3MiB", input: input).exit_code == 0
-  })
-}
-
 test "a winner is built if a day fits in memory, however large its device is" with scenarios {
   with_tool(() => {
     (options, input) = each(
@@ -264,8 +254,7 @@ test "a volume that isn't as forecast exits with 4, and isn't said to be built" 
   scenarios.run(
     () => build_each(
       [Filling { workload: described, forecast: wrong }],
-      1 << 30,
-      held: 0,
+      Budget { limit: 1 << 30, held: 0 },
       names: :lone,
     ),
     autostart: false,
@@ -289,9 +278,11 @@ test "a mismatch names its workload and exits with 4, even after a 3" with scena
   sound = Filling { workload: one, forecast: forecast_of(one_file, layout, 100_000) }
   wrong = Filling { workload: described, forecast: sound.forecast }
   scenarios.run(
-    () => build_each([too_large, sound, wrong, too_large], 1 << 20, held: 0, names: :several([
-      "many", "one", "sensors.txt", "many",
-    ])),
+    () => build_each(
+      [too_large, sound, wrong, too_large],
+      Budget { limit: 1 << 20, held: 0 },
+      names: :several(["many", "one", "sensors.txt", "many"]),
+    ),
     autostart: false,
     () => {
       result = run_command("")
@@ -318,25 +309,13 @@ test "a build gets only the memory that isn't held, and asks for both" with scen
     (104 << 20, 0, "Built at full size"),
   )
   scenarios.run(
-    () => build_each([filling], memory, held: 100 << 20, names: :lone),
+    () => build_each([filling], Budget { limit: memory, held: 100 << 20 }, names: :lone),
     autostart: false,
     () => {
       result = run_command("")
       expect result.exit_code == code and (result.stdout + result.stderr).starts_with(expected)
     },
   )
-}
-
-fn print_argument_sizes() -> u8 {
-  Console.print("{argument_sizes()}")
-  0
-}
-
-test "the arguments that count as held are the same with any --memory" with scenarios {
-  memory = each("", "--memory 1 ", "--memory 1000MiB ", "--memory=1000MiB ")
-  scenarios.run(print_argument_sizes, autostart: false, () => {
-    expect run_command("sensors.txt {memory}--device 40MB").stdout == "[11, 8, 4]\n"
-  })
 }
 
 test "a reader that goes away ends the tool with 141" with scenarios {
@@ -596,16 +575,6 @@ test "a winner that came from a ratio isn't rounded" with scenarios {
   })
 }
 
-test "short workloads each get a model with all of --memory" with scenarios {
-  with_tool(() => {
-    result = run_command(
-      "day.txt busy.txt --device 1000000000 {one_kib_layout} --records fitted --memory 3MB"
-    )
-    expect result.stdout.count("Built as a scale model, of 7,812,096 bytes") == 2
-    expect result == CommandResult { stdout: whole_report("models_with_all_memory.txt") }
-  })
-}
-
 test "each record count has one row, in the order given, unless it can't be formatted"
     with scenarios {
   with_tool(() => {
@@ -669,20 +638,6 @@ test "the part of a device that's beyond 32-bit pointers is overhead" with scena
     expect bytes_of(result.stdout, "  past the last usable block")
       == 4_000_000_000_000 - (512 << 32)
     expect result == CommandResult { stdout: whole_report("past_the_pointers.txt") }
-  })
-}
-
-test "a day that's too large for the usual memory is compared, and asks for more" with scenarios {
-  with_tool(() => {
-    expect run_command(
-      "- --device 4000000000000 --block-size 512 --inline 224 --pointers extents --records fitted",
-      input: "5000000 files name 20 size 180\n",
-    )
-      == CommandResult {
-        exit_code: 3,
-        stdout: whole_report("day_too_large.txt"),
-        stderr: "advisor: the winner wasn't built: that takes --memory 1703MiB\n",
-      }
   })
 }
 

@@ -4,39 +4,10 @@ import ./cost { Day }
 import ./forecast { Forecast, Resource, fits, needs_after, runs_out }
 import ./geometry { Geometry }
 import ./needs
-import ./workload { Workload }
 
 // What the disk spends on finding a block that it keeps, and the audit on queuing a record.
 const bytes_per_kept_block = 96
 const bytes_per_queued_record = 16
-
-// What a workload takes in memory, with the allocator's rounding. A workload's own share includes
-// its forecast, and a shape's includes the builder's note of the folders that it has yet to write.
-const bytes_per_workload = 1024
-const bytes_per_shape = 64
-const bytes_per_group = 32
-
-// For the whole run, the runtime keeps copies of each argument, and of each workload's full path.
-const bytes_per_argument = 160
-const bytes_per_argument_byte = 6
-const bytes_per_path_byte = 3
-
-// A run may go over --memory by a tenth and 32MiB. This much of that is for what's held, which is
-// enough for any 10,000 lines. The command line has its own share as well.
-const uncounted_bytes = 12 << 20
-const uncounted_argument_bytes = 14 << 20
-
-// An estimate of how much of --memory the workloads and the command line keep from every build.
-pub fn memory_held(workloads: [Workload], argument_sizes: [Size], path_bytes: Size) -> Size {
-  for_workloads = workloads.sum(workload => {
-    bytes_per_workload
-      + workload.shapes.sum(shape => bytes_per_shape + shape.groups.size * bytes_per_group)
-  })
-
-  for_arguments = argument_sizes.sum(size => bytes_per_argument + size * bytes_per_argument_byte)
-    + path_bytes * bytes_per_path_byte
-  max(for_workloads + max(for_arguments - uncounted_argument_bytes, 0) - uncounted_bytes, 0)
-}
 
 // `needed` is the memory for the smallest model, which holds one day.
 pub data TooLarge { needed: Int }

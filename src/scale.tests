@@ -2,6 +2,7 @@ import ./geometry { Layout, Scheme }
 import ./record_rule { RecordRule }
 import ./samples { forecast_of, small_layout }
 import ./volume
+import ./workload
 
 const readings = "3 folders name 2\n  100 files name 20 size 180\n  1 file name 9 size 90kB"
 const extents = small_layout(:extents, 224)
@@ -125,37 +126,4 @@ test "a model in any memory runs out as the winner does" (drawn: Winner, memory:
   if winner.shortages().has(:records) or not is_root_limit {
     expect model.shortages().all(resource => winner.shortages().has(resource))
   }
-}
-
-// The sizes of the arguments for this many options like `--records 100000000`.
-fn options(count: Size) -> List<Size> { List.filled(2 * count, Size(9)) }
-
-test "10,000 lines and 10,000 candidates take nothing from a build, however they're given" {
-  line = each("1 file name 9 size 9\n", "1 folder name 9\n")
-  count = each(1, 100, 10_000)
-  workloads = List.filled(count, workload.parse(line.repeat(10_000 / count)))
-  names = List.filled(count, Size(100))
-  expect memory_held(workloads, names + options(10_000), path_bytes: count * 100) == 0
-}
-
-test "every kind of line counts as held, in every workload" {
-  (line, bytes) =
-    each(("1 file name 9 size 9\n", 32), ("1 folder name 9\n", 96), ("0 folders name 9\n", 64))
-  workloads = List.filled(500, workload.parse("1 folder name 9\n" + "  {line}".repeat(1000)))
-  one_more = memory_held(workloads, [], 0) - memory_held(workloads[1..], [], 0)
-  expect 1000 * bytes <= one_more <= 1000 * bytes + 2000
-}
-
-test "60,000 options take nothing from the build of a short workload" {
-  expect memory_held([workload.parse(readings)], options(60_000), 0) == 0
-}
-
-test "a longer command line counts for what it was measured to take, beyond the margin's share" {
-  (sizes, path_bytes, measured) = each(
-    (options(100_000), 0, 40_000_000),
-    (List.filled(1500, Size(3770)), 1500 * 3770, 48_000_000),
-    (List.filled(9999, Size(4)), 9999 * 2060, 53_000_000),
-  )
-  held = memory_held([workload.parse(readings)], sizes, path_bytes)
-  expect held >= measured - (26 << 20)
 }
