@@ -3,6 +3,7 @@ import ./cost { Cost, Day, Demand }
 import ./geometry { Geometry }
 import ./needs { Needs }
 import ./space { Space, Usage }
+import ./workload { Workload }
 
 // `reach` is the length of the longest file or folder that a record's pointers can describe.
 pub type Resource = records | blocks | reach
@@ -34,6 +35,9 @@ pub type Forecast {
 
   // Data, overhead and free space add up exactly to the size of the device.
   claim @usage.space.data() + @usage.space.overhead() + @usage.space.free == @geometry.device_size
+
+// A volume that's filled with one workload alone.
+pub data Filling { workload: read Workload, forecast: Forecast }
 
 pub spec fn needs_after(day: Day, days: Int) -> Needs {
   needs.of_root(day.layout, days).plus(days, day.cost.needs())

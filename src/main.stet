@@ -2,7 +2,9 @@
 import cli
 import io
 import ./advice { Advice, Candidate, Choices }
-import ./forecast { Forecast }
+import ./builds { build_each }
+import ./exit { Exit, complain }
+import ./forecast { Filling }
 import ./geometry { RecordCount }
 import ./input { Names, read_workloads }
 import ./memory { Budget }
@@ -10,25 +12,10 @@ import ./options { Options }
 import ./promise { Promise }
 import ./record_rule { Rounding }
 import ./report
-import ./scale { TooLarge }
-import ./trial { Mismatch }
 import ./workload { Workload }
 
 // A list of this many is no longer than a list of the best for each choice would be.
 const few_candidates = 12
-
-table Exit  | code: u8 {
-  done      | 0
-  no_fit    | 1
-  bad_input | 2
-  not_built | 3
-  mismatch  | 4
-}
-
-// The winner, filled with one workload alone.
-data Filling { workload: read Workload, forecast: Forecast }
-
-fn complain(exit: Exit, message: LogLine) -> u8 { io.report(exit.code, "advisor: {message}") }
 
 fn main() -> u8 {
   // What's compared is the workloads that were read, on the device and with the choices asked for.
@@ -196,61 +183,4 @@ fn describe(filling: Filling, choices: Choices, name: Str?) {
   }
 
   Console.print(report.space_table(forecast.usage.space))
-}
-
-fn build_each(fillings: [Filling], budget: Budget, names: Names) -> u8 {
-  // Each workload is built in turn with all of the memory that isn't held, and it's done only if
-  // every build passed.
-  claim before build(built, workload, allowed) {
-    filling = fillings[build.calls.size]
-    built == filling.forecast
-      and identical(workload, filling.workload)
-      and allowed == max(budget.limit - budget.held, 0)
-  }
-
-  claim if result != Exit.mismatch.code { build.calls.size == fillings.size }
-  claim (result != Exit.done.code) == (build failed _)
-
-  var code = Exit.done.code, gap = ""
-  for at, filling in fillings {
-    summary = build(filling.forecast, filling.workload, budget.left_for_a_build()) catch e {
-      match e {
-        TooLarge(model) => {
-          needed = budget.limit_that_leaves(model.needed).ceil_div(1 << 20)
-          message: LogLine = "the winner wasn't built: that takes --memory {needed}MiB"
-          code = complain(:not_built, names.about(at, message))
-          continue
-        }
-        Mismatch(reason) => {
-          message: LogLine = "this is a bug: the built volume isn't as forecast: {reason}"
-          return complain(:mismatch, names.about(at, message))
-        }
-      }
-    }
-
-    if names.at(at) is some(name) { Console.print("{gap}Build of {name}:") }
-    Console.print(summary)
-    gap = "\n"
-  }
-
-  code
-}
-
-// Returns the build's summary. Its volume is gone by then, so the next can use the same memory.
-fn build(winner: Forecast, workload: Workload, memory: Size) -> Text {
-  // A build is reported only after a trial of the winner's layout has passed on this workload.
-  claim before report.trial_summary(shown, recommended) {
-    recommended == winner
-      and shown.forecast.day == winner.day
-      and any trial.run(_, used) returned outcome { shown == outcome and identical(used, workload) }
-  }
-
-  claim if succeeds { trial.run returned _ }
-  claim before scale.to_fit(full_size, allowed) { full_size == winner and allowed == memory }
-
-  model = scale.to_fit(winner, memory)
-
-  // The comparison can be read while the build runs. Lost output is reported when the program ends.
-  _ = Stdout.flush()
-  report.trial_summary(trial.run(model, workload), winner)
 }

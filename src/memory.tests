@@ -1,7 +1,9 @@
 // These test the estimates. The scripts in test/ measure the real peak.
 import server/scenarios { CommandResult, run_command }
+import ./builds { run_builds }
 import ./command { one_kib_layout, whole_report, with_tool }
-import ./samples { day_txt }
+import ./forecast { Filling }
+import ./samples { day_txt, forecast_of, sensors_txt, small_layout }
 
 // The sizes of the arguments for this many options like `--records 100000000`.
 fn option_sizes(count: Size) -> List<Size> { List.filled(2 * count, Size(9)) }
@@ -50,6 +52,20 @@ test "the arguments that count as held are the same with any --memory" with scen
   scenarios.run(print_argument_sizes, autostart: false, () => {
     expect run_command("sensors.txt {memory}--device 40MB").stdout == "[11, 8, 4]\n"
   })
+}
+
+test "a build gets only the memory that isn't held, and asks for both" with scenarios {
+  sensors = workload.parse(sensors_txt)
+  layout = small_layout(:extents, 224)
+  filling = Filling { workload: sensors, forecast: forecast_of(sensors_txt, layout, 4_000_000) }
+  (limit, code, expected) = each(
+    (0, 3, "advisor: the winner wasn't built: that takes --memory 101MiB\n"),
+    (100 << 20, 3, "advisor: the winner wasn't built: that takes --memory 101MiB\n"),
+    (101 << 20, 0, "Built as a scale model"),
+    (104 << 20, 0, "Built at full size"),
+  )
+  result = run_builds([filling], Budget { limit, held: 100 << 20 })
+  expect result.exit_code == code and (result.stdout + result.stderr).starts_with(expected)
 }
 
 test "short workloads each get a model with all of --memory" with scenarios {

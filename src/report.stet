@@ -6,7 +6,7 @@ import ./geometry { RecordCount }
 import ./promise { Promise }
 import ./record_rule { Rounding }
 import ./space { Space, Usage }
-import ./trial { Trial }
+import ./trial { Mismatch, Trial }
 import ./units
 import ./workload { Workload }
 
@@ -75,6 +75,20 @@ pub fn space_table(space: Space) -> Text {
   }
 
   unicode.format_table(rows, [:left, :right, :right])
+}
+
+// A blank line parts each build from the one before it.
+pub fn build_heading(name: Str, is_first: Bool) -> Text {
+  gap = if is_first { "" } else { "\n" }
+  "{gap}Build of {name}:"
+}
+
+pub fn not_built(enough_memory: Int) -> LogLine {
+  "the winner wasn't built: that takes --memory {enough_memory.ceil_div(1 << 20)}MiB"
+}
+
+pub fn mismatch(reason: Mismatch) -> LogLine {
+  "this is a bug: the built volume isn't as forecast: {reason}"
 }
 
 pub fn trial_summary(passed: Trial, recommended: Forecast) -> Text {
