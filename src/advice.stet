@@ -1,10 +1,9 @@
 // Tries every combination of the choices, and picks the one that promises the most days.
 import parallel
 import ./cost { Demand }
-import ./forecast { Forecast }
-import ./geometry { BlockSize, Geometry, Layout, RecordCount, Scheme }
+import ./geometry { BlockSize, Geometry, Layout, Scheme }
 import ./promise { Promise }
-import ./record_rule { RecordRule, Rounding }
+import ./record_rule { RecordRule }
 import ./workload { Workload }
 
 // The usual inline capacities, apart from 0, fill records whose sizes are powers of two.
@@ -52,43 +51,6 @@ pub spec fn can_format(device_size: Size, layout: Layout, rule: RecordRule) -> B
 
 pub fn Candidate.days(self) -> Size { @promise.days }
 pub fn Candidate.layout(self) -> Layout { @promise.geometry.layout }
-
-pub fn Candidate.filled_with(self, workload: Workload) -> Forecast {
-  claim result.geometry == @promise.geometry and result.day.is_of(workload)
-  claim if promise.covers(@promise.peak, result.day.cost.needs()) { result.usage.days >= @days() }
-
-  // However many days it holds, every file and folder has a record, and every byte is counted once.
-  claim result.usage.records == 1 + result.usage.days * (workload.files + workload.folders)
-  claim result.usage.space.data() == result.usage.days * workload.bytes
-
-  Forecast.of(@promise.geometry, cost.of_day(@layout(), workload))
-}
-
-// The other volume differs from this fitted one only in its round count, and loses no day by it.
-pub spec fn Candidate.rounds_to(self, other: Promise, rounding: Rounding) -> Bool {
-  @rule is :fitted
-    and other.peak == @promise.peak
-    and other.geometry.is_on(@promise.geometry.layout, @promise.geometry.device_size)
-    and rounding.is_nearest(other.geometry.records, @promise.geometry.records)
-    and other.days == @promise.days
-}
-
-// Only a fitted count is rounded. Returns none if the nearest multiple can't be formatted or would
-// cost a day, since what's recommended has to hold as many days as anything that was tried.
-pub fn Candidate.rounded(self, rounding: Rounding) -> Candidate? {
-  claim if @rule is not :fitted { result == self }
-  claim if @rule is :fitted and result is some(rounded) { @rounds_to(rounded.promise, rounding) }
-
-  // It's refused only if no volume with that count holds the days.
-  claim every other: Promise {
-    if @rounds_to(other, rounding) { result is not none }
-  }
-
-  if @rule is not :fitted { return self }
-  records = try RecordCount.of(rounding.nearest(@promise.geometry.records))
-  rounded = try Candidate.of(:exactly(records), @promise.geometry.device_size, @promise.peak)
-  if rounded.days() < @days() { none } else { rounded }
-}
 
 // Sorts the best first. Of two that hold as many days, the better has more room left in whichever
 // of its records and blocks is fuller.

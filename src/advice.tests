@@ -1,5 +1,3 @@
-import ./samples { day_txt }
-
 fn advise(text: Str, device_size: Size, choices: Choices = Choices {}) -> Advice? {
   Advice.of(try_all(choices, [workload.parse(text)], device_size))
 }
@@ -120,76 +118,12 @@ test "no count of records holds more days of both workloads than the fitted one"
   }
 
   tried = try_all(choices, both, device_size)
-  fewest =
-    tried.map(one => min(one.filled_with(both[0]).usage.days, one.filled_with(both[1]).usage.days))
+  fewest = tried.map(
+    one => min(
+      one.promise.filled_with(both[0]).usage.days,
+      one.promise.filled_with(both[1]).usage.days,
+    )
+  )
   expect tried.map(one => one.days()) == fewest
   expect tried[0].rule == :fitted and tried[0].days() == fewest.max()
-}
-
-fn winner_by(rule: RecordRule, texts: [Text], device_size: Size) -> Candidate {
-  choices = Choices {
-    block_sizes: [1024],
-    inline_sizes: [224],
-    schemes: [:extents],
-    record_rules: [rule],
-  }
-
-  tried = try_all(choices, texts.map(text => workload.parse(text)), device_size)
-  Advice.of(tried)?.winner else panic("the device is large enough")
-}
-
-// With the root, 15 days take 15,676 records.
-test "a fitted count is rounded unless that costs a day or can't be formatted" {
-  fitted = winner_by(:fitted, [day_txt], 23_200_000)
-  expect (fitted.promise.geometry.records, fitted.days()) == (15_850, 15)
-
-  records_by: List<(RecordCount, Int?)> = [
-    (1, 15_850),
-    (100, 15_900),
-    (15_676, 15_676),  // This has just the records that the days take,
-    (15_675, none),    // and this is one short.
-    (16_672, 16_672),  // This leaves just the blocks that the days take,
-    (16_673, none),    // and this is one short.
-    (100_000, none),   // The nearest multiple is 0.
-  ]
-  for (step, records) in records_by {
-    expect fitted.rounded(Rounding { step })?.promise.geometry.records == records
-  }
-}
-
-test "a count isn't rounded up to more than the device can be formatted with" {
-  fitted = winner_by(:fitted, ["1 file name 1 size 0"], 1_000_000)
-  expect 2500 < fitted.promise.geometry.records < 4000
-  expect fitted.rounded(Rounding { step: 5000 }) is none
-}
-
-test "a number or a ratio keeps its count" {
-  winner = winner_by(each(RecordRule.exactly(15_850), :one_per(1500)), [day_txt], 23_200_000)
-  expect winner.rounded(Rounding { step: each(100, 100_000) }) == winner
-}
-
-test "rounding gives what asking for the nearest multiple would, if that holds as many days" (
-  blocks: u8,
-  small_files: u8,
-  large_size: u16,
-  step_less_one: u8,
-) {
-  both: List<Text> = [
-    "{small_files % 40 + 1} files name 5 size 40",
-    "1 file name 9 size {large_size % 9000}",
-  ]
-  device_size = (Int(blocks) + 5) * 1024
-  fitted = winner_by(:fitted, both, device_size)
-  count = fitted.promise.geometry.records
-  step = Int(step_less_one) + 1
-
-  var nearest = 0
-  for multiple in 0..=count + step by step {
-    if (multiple - count).abs() <= (nearest - count).abs() { nearest = multiple }
-  }
-
-  is_possible = nearest > 0 and Geometry.of(fitted.layout(), device_size, nearest) is not none
-  asked = if is_possible { winner_by(:exactly(nearest), both, device_size) } else { none }
-  expected = if asked?.days() == fitted.days() { asked?.promise } else { none }
-  expect fitted.rounded(Rounding { step })?.promise == expected
 }

@@ -1,17 +1,15 @@
 // The command line of the volume geometry advisor.
 import cli
 import io
-import ./advice { Advice, Candidate, Choices }
+import ./advice { Advice, Choices }
 import ./builds { build_each }
 import ./exit { Exit, complain }
 import ./forecast { Filling }
-import ./geometry { RecordCount }
 import ./input { Names, read_workloads }
 import ./memory { Budget }
 import ./options { Options }
-import ./promise { Promise }
-import ./record_rule { Rounding }
 import ./report
+import ./rounding { Recommendation }
 import ./workload { Workload }
 
 // A list of this many is no longer than a list of the best for each choice would be.
@@ -30,38 +28,35 @@ fn main() -> u8 {
 
   // What's recommended was tried, apart from the rounding that was asked for. Rounded or not, it
   // holds a day, and holds as many as any that was tried.
-  claim before recommend(winner, _, offered, unrounded, _) {
-    winner.days > 0 and any advice.try_all(compared, _, _) returned all {
+  claim before recommend(recommended, _, offered, _) {
+    recommended.promise.days > 0 and any advice.try_all(compared, _, _) returned all {
       compared == offered
         and (any cli.read<Options>(_, _, _, _, _) returned given {
-          any one in all {
-            one.promise.geometry.records == unrounded
-              and is_rounded_as_asked(winner, one, given.round)
-          }
+          any one in all { recommended.comes_from(one, given.round) }
         })
-        and every other in all { other.promise.days <= winner.days }
+        and every other in all { other.promise.days <= recommended.promise.days }
     }
   }
 
   // Each workload has a forecast of its own on the recommended volume.
-  claim before recommend(winner, shown, _, _, _) {
+  claim before recommend(recommended, shown, _, _) {
     any read_workloads(_) returned parsed {
       shown.size == parsed.size and every at, filling in shown {
         identical(filling.workload, parsed[at])
-          and filling.forecast.geometry == winner.geometry
+          and filling.forecast.geometry == recommended.promise.geometry
           and filling.forecast.day.is_of(parsed[at])
       }
     }
   }
 
   // No workload is shown to last fewer days than were promised.
-  claim before recommend(winner, shown, _, _, _) {
-    every filling in shown { filling.forecast.usage.days >= winner.days }
+  claim before recommend(recommended, shown, _, _) {
+    every filling in shown { filling.forecast.usage.days >= recommended.promise.days }
   }
 
   // What's built is what was shown.
   claim before build_each(built, _, _) {
-    any recommend(_, shown, _, _, _) returned _ { identical(built, shown) }
+    any recommend(_, shown, _, _) returned _ { identical(built, shown) }
   }
 
   // The builds go by the --memory that was given, and allow for every workload that was read.
@@ -97,13 +92,13 @@ fn main() -> u8 {
   )
   if best.winner.days() == 0 { return complain(:no_fit, "no candidate holds a whole day") }
 
-  recommended = round_if_asked(best.winner, options.round)
+  recommended = Recommendation.of(best.winner, options.round)
   fillings = List.filled_by(workloads.size, at => Filling {
     workload: workloads[at],
-    forecast: recommended.filled_with(workloads[at]),
+    forecast: recommended.promise.filled_with(workloads[at]),
   })
 
-  recommend(recommended.promise, fillings, choices, best.winner.promise.geometry.records, names)
+  recommend(recommended, fillings, choices, names)
   if options.no_build { return Exit.done.code }
 
   // The builds share the memory with the input, but needn't with the candidates.
@@ -114,37 +109,15 @@ fn main() -> u8 {
   build_each(fillings, budget, names)
 }
 
-spec fn is_rounded_as_asked(shown: Promise, tried: Candidate, asked: Rounding?) -> Bool {
-  if asked is some(rounding) and (any other: Promise { tried.rounds_to(other, rounding) }) {
-    tried.rounds_to(shown, rounding)
-  } else {
-    shown == tried.promise
+fn recommend(recommended: Recommendation, fillings: [Filling], choices: Choices, names: Names) {
+  claim before report.recommendation(shown) { shown == recommended.promise }
+  claim before report.any_mix(shown) { shown == recommended.promise }
+
+  // The count is said to be rounded just when it was.
+  claim (report.rounded called) == (recommended.outcome is :rounded(_))
+  claim before report.rounded(from, shown) {
+    recommended.outcome == :rounded(from) and shown == recommended.promise
   }
-}
-
-// Returns the winner as it is if it can't be rounded, and says why on standard error.
-fn round_if_asked(winner: Candidate, asked: Rounding?) -> Candidate {
-  claim is_rounded_as_asked(result.promise, winner, asked)
-
-  rounding = asked else return winner
-  if winner.rounded(rounding) is some(rounded) { return rounded }
-  io.print_error("advisor: {report.not_rounded(winner.promise, rounding)}")
-  winner
-}
-
-fn recommend(
-  winner: Promise,
-  fillings: [Filling],
-  choices: Choices,
-  unrounded: RecordCount,
-  names: Names,
-) {
-  claim before report.recommendation(shown) { shown == winner }
-  claim before report.any_mix(shown) { shown == winner }
-
-  // The count is said to be rounded just when it has changed.
-  claim (report.rounded called) == (winner.geometry.records != unrounded)
-  claim before report.rounded(from, shown) { from == unrounded and shown == winner }
 
   // Each workload is described once, in the order given.
   claim describe.calls.size == fillings.size
@@ -152,9 +125,14 @@ fn recommend(
     identical(shown, fillings[describe.calls.size]) and offered == choices
   }
 
-  Console.print(report.recommendation(winner))
-  if winner.geometry.records != unrounded { Console.print(report.rounded(unrounded, winner)) }
-  if names is :several(_) { Console.print(report.any_mix(winner)) }
+  Recommendation { promise, outcome } = recommended
+  if outcome is :refused(nearest) {
+    io.print_error("advisor: {report.not_rounded(promise, nearest)}")
+  }
+
+  Console.print(report.recommendation(promise))
+  if outcome is :rounded(from) { Console.print(report.rounded(from, promise)) }
+  if names is :several(_) { Console.print(report.any_mix(promise)) }
   for at, filling in fillings { describe(filling, choices, names.at(at)) }
 }
 

@@ -137,7 +137,7 @@ test "the limits in README.md" with scenarios {
     in_order = workload.parse("1000 files name 119 size 20\n1000 files name 55 size 20")
     tried = advice.try_all(Choices {}, [in_order], 1_000_000_000)
     best = Advice.of(tried) else panic("there are candidates")
-    promised = best.winner.filled_with(in_order)
+    promised = best.winner.promise.filled_with(in_order)
     in_turn = workload.parse("1 file name 119 size 20\n1 file name 55 size 20\n".repeat(1000))
     held = Forecast.of(promised.geometry, cost.of_day(promised.geometry.layout, in_turn))
     expect (promised.usage.days, held.usage.days) == (3113, 3048)
@@ -232,140 +232,11 @@ test "candidates that hold no day of every workload are listed, and it exits wit
   })
 }
 
-test "--round takes a count of at least 1" with scenarios {
-  with_tool(() => {
-    for count in ["0", "-100", "1.5", "1,000", "1kB", "fitted", "_", "''", ""] {
-      result = run_command("day.txt --device 23200000 --round {count}")
-      expect result.exit_code == 2 and result.stdout == "" and result.stderr.contains("--round")
-    }
-  })
-}
-
-// Returns the lines of a report that come before `Recommended: `, and the rest.
-fn cut_at_recommendation(report_text: Str) -> (Str, Str) {
-  (comparison, some(rest)) = report_text.cut_text("Recommended: ") else panic("a day fits")
-  (comparison, rest)
-}
-
-test "a rounded count is reported on and built as if it had been asked for" with scenarios {
-  with_tool(() => {
-    (names, unrounded, records) =
-      each(("day.txt", "136,651", 137_000), ("day.txt busy.txt", "194,039", 194_000))
-    command = "{names} --device 200MB {one_kib_layout} --memory {each("1GiB", "5MB", "1kB")}"
-    rounded = run_command("{command} --round 1_000")
-    asked = run_command("{command} --records {records}")
-    expect rounded.exit_code == asked.exit_code and rounded.stderr == asked.stderr
-
-    // The comparison and each workload's best alone are those of a run that isn't rounded.
-    plain = run_command(command).stdout
-    var bests = plain.lines().filter(line => line.starts_with("The best"))
-    var expected: List<Str> = cut_at_recommendation(asked.stdout).1.lines().map(line => {
-      if line.starts_with("The best") { bests.remove(0) } else { line }
-    })
-
-    news = "Rounded from {unrounded} records to {records.with_commas()}."
-    expected.insert(1, news)
-    (comparison, rest) = cut_at_recommendation(rounded.stdout)
-    expect comparison == cut_at_recommendation(plain).0
-    expect rest.lines() == expected
-  })
-}
-
-test "a multiple that wouldn't hold the days isn't recommended, and standard error says so"
-    with scenarios {
-  with_tool(() => {
-    (names, step, nearest, days) = each(
-      ("day.txt", 5000, "15,000", "15 days"),    // It would run out of records,
-      ("day.txt", 10_000, "20,000", "15 days"),  // or of blocks,
-      ("day.txt", 100_000, "0", "15 days"),      // or have no record for the root.
-      ("day.txt", 1 << 56, "0", "15 days"),
-      ("day.txt busy.txt", 10_000, "20,000", "13 days"),
-    )
-    command = "{names} --device 23200000 {one_kib_layout}"
-    expect run_command("{command} --round {step}") == CommandResult {
-      exit_code: 0,
-      stdout: run_command(command).stdout,
-      stderr: "advisor: the record count wasn't rounded: the nearest multiple, {nearest}, "
-        + "wouldn't hold {days}\n",
-    }
-  })
-}
-
-test "--round changes nothing if no candidate holds a day" with scenarios {
-  with_tool(() => {
-    command = "day.txt --device {each("0", "1MB")}"
-    result = run_command("{command} --round {each(100, 100_000)}")
-    expect result.exit_code == 1 and result == run_command(command)
-  })
-}
-
 test "a round count for the lab, as in README.md" with scenarios {
   with_tool(() => {
     result = run_command("lab.txt --device 4000000000000 --round 100_000 --no-build")
     expect result.stdout.contains("Rounded from 524,252,379 records to 524,300,000.")
     expect result == CommandResult { stdout: whole_report("lab_rounded.txt") }
-  })
-}
-
-test "a half is rounded up, and the rounded volume is built" with scenarios {
-  with_tool(() => {
-    result = run_command("day.txt --device 23200000 {one_kib_layout} --records fitted --round 100")
-    expect result.stdout.contains("Rounded from 15,850 records to 15,900.")
-    expect result.stdout.contains("Built at full size.")
-    expect result == CommandResult { stdout: whole_report("half_rounded_up.txt") }
-  })
-}
-
-test "a rounded volume can run out of blocks alone" with scenarios {
-  with_tool(() => {
-    result = run_command(
-      "day.txt --device 200000000 {one_kib_layout} --records fitted --round 1000 --no-build"
-    )
-    expect result.stdout.contains("On day 131 it runs out of blocks.")
-    expect result == CommandResult { stdout: whole_report("rounded_out_of_blocks.txt") }
-  })
-}
-
-test "a count is rounded once for several workloads, and built for each" with scenarios {
-  with_tool(() => {
-    result = run_command(
-      "day.txt busy.txt --device 100000000 --block-size 1024 --block-size 4096 --inline 224 --pointers extents "
-        + "--records fitted --records 1/4096 --round 1000"
-    )
-    expect lines_starting(result.stdout, "Rounded") == ["Rounded from 97,019 records to 97,000."]
-    expect result.stdout.count("Built at full size.") == 2
-    expect result == CommandResult { stdout: whole_report("rounded_for_several.txt") }
-  })
-}
-
-test "a count that's already round isn't said to be rounded" with scenarios {
-  with_tool(() => {
-    result = run_command(
-      "day.txt --device 20200000 {one_kib_layout} --records fitted --round 100 --no-build"
-    )
-    expect result.stdout.contains(" of 13,800 ") and not result.stdout.contains("Rounded")
-    expect result == CommandResult { stdout: whole_report("already_round.txt") }
-  })
-}
-
-test "a winner that came from a number isn't rounded" with scenarios {
-  with_tool(() => {
-    result = run_command(
-      "day.txt --device 23200000 {one_kib_layout} "
-        + "--records 15850 --records 1/4096 --round 100 --no-build"
-    )
-    expect result.stdout.contains(" of 15,850 ") and not result.stdout.contains("Rounded")
-    expect result == CommandResult { stdout: whole_report("number_not_rounded.txt") }
-  })
-}
-
-test "a winner that came from a ratio isn't rounded" with scenarios {
-  with_tool(() => {
-    result = run_command(
-      "day.txt --device 23200000 {one_kib_layout} --records 1/1500 --round 100 --no-build"
-    )
-    expect result.stdout.contains(" of 15,466 ") and not result.stdout.contains("Rounded")
-    expect result == CommandResult { stdout: whole_report("ratio_not_rounded.txt") }
   })
 }
 
@@ -406,19 +277,6 @@ test "a tie in a row goes to the value that was given first" with scenarios {
     )
     expect result.stdout.contains("64-byte records with 20 bytes inline")
     expect result == CommandResult { stdout: whole_report("tie_in_a_row.txt") }
-  })
-}
-
-test "the whole report when a count can't be rounded" with scenarios {
-  with_tool(() => {
-    result = run_command(
-      "day.txt --device 23200000 {one_kib_layout} --records fitted --round 5000 --no-build"
-    )
-    expect result == CommandResult {
-      stdout: whole_report("rounding_refused.txt"),
-      stderr: "advisor: the record count wasn't rounded: the nearest multiple, 15,000, "
-        + "wouldn't hold 15 days\n",
-    }
   })
 }
 

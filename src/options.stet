@@ -2,7 +2,8 @@
 import cli
 import ./advice { Choices }
 import ./geometry { BlockSize, Scheme }
-import ./record_rule { RecordRule, Rounding }
+import ./record_rule { RecordRule }
+import ./rounding { Rounding }
 import ./units { ByteSize }
 
 type BlockOption = ByteSize

@@ -4,7 +4,7 @@
 part proofs/promise
 
 import ./cost { Demand }
-import ./forecast { Resource, fits, runs_out }
+import ./forecast { Forecast, Resource, fits, runs_out }
 import ./geometry { Geometry, Layout }
 import ./needs { Needs }
 import ./workload { Workload }
@@ -83,4 +83,15 @@ pub fn Promise.shortages(self) -> List<Resource> {
   }
 
   forecast.shortages_for(@geometry, @peak, @days + 1)
+}
+
+pub fn Promise.filled_with(self, workload: Workload) -> Forecast {
+  claim result.geometry == @geometry and result.day.is_of(workload)
+  claim if covers(@peak, result.day.cost.needs()) { result.usage.days >= @days }
+
+  // However many days it holds, every file and folder has a record, and every byte is counted once.
+  claim result.usage.records == 1 + result.usage.days * (workload.files + workload.folders)
+  claim result.usage.space.data() == result.usage.days * workload.bytes
+
+  Forecast.of(@geometry, cost.of_day(@geometry.layout, workload))
 }

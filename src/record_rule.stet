@@ -112,30 +112,3 @@ fn leaves_enough_blocks(device_size: Size, demand: Demand, records: RecordCount)
   spare_blocks = geometry.heap_blocks - cost.of_root(demand.layout, items / demand.records).blocks()
   i128(items) * demand.blocks <= i128(spare_blocks) * demand.records
 }
-
-// Rounds a count of records to a multiple of `step`.
-pub data Rounding { step: RecordCount }
-
-pub Rounding is Shown {
-  fn text(self) -> Text { "{@step}" }
-}
-
-pub Rounding is FromText {
-  misfit = "must be a whole number from 1 to 2^56, such as 100_000"
-
-  fn read(text: Str) -> Rounding? {
-    Rounding { step: try RecordCount.of(try units.parse_count(text)) }
-  }
-}
-
-// Of two multiples that are as near, it's the larger.
-pub spec fn Rounding.is_nearest(self, multiple: Int, count: Int) -> Bool {
-  multiple % @step == 0 and -@step < 2 * (multiple - count) <= @step
-}
-
-// The result may be 0, or more records than any volume can have.
-pub fn Rounding.nearest(self, count: RecordCount) -> Int {
-  claim every multiple: Int { @is_nearest(multiple, count) == (multiple == result) }
-
-  (count + @step / 2) / @step * @step
-}

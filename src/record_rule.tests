@@ -42,31 +42,3 @@ test "the room after the last whole day isn't all given to blocks" {
   expect Forecast.of(fitted, day).usage.days == 1
   expect 190_000 < fitted.records < 195_000
 }
-
-test "a rounding reads back as it was written" (rounding: Rounding) {
-  expect Rounding.read("{rounding}") == rounding
-}
-
-test "a rounding is written as a count of at least 1" {
-  expect Rounding.read("1")?.step == 1
-  expect Rounding.read("100_000")?.step == 100_000
-  expect Rounding.read("{1 << 56}")?.step == 1 << 56
-  expect Rounding.read("{(1 << 56) + 1}") is none
-  expect Rounding.read(each("0", "-100", "1,000", "1.000", "1kB", "_", "")) is none
-}
-
-test "a count goes to the nearest multiple, and a half goes up" {
-  (count, step, nearest) = each(
-    (15_849, 100, 15_800),
-    (15_850, 100, 15_900),
-    (15_900, 100, 15_900),
-    (7, 1, 7),
-    (7, 5, 5),
-    (8, 5, 10),
-    (49, 100, 0),
-    (50, 100, 100),
-    (1 << 56, 1 << 56, 1 << 56),
-    (1 << 56, 5 << 53, 5 << 54),
-  )
-  expect Rounding { step }.nearest(count) == nearest
-}

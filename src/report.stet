@@ -4,7 +4,6 @@ import ./advice { Candidate, Choices }
 import ./forecast { Forecast, Resource }
 import ./geometry { RecordCount }
 import ./promise { Promise }
-import ./record_rule { Rounding }
 import ./space { Space, Usage }
 import ./trial { Mismatch, Trial }
 import ./units
@@ -19,12 +18,11 @@ pub fn recommendation(winner: Promise) -> Text {
   "Recommended: {winner.geometry.layout.description()}"
 }
 
-pub fn rounded(unrounded: RecordCount, winner: Promise) -> Text {
-  "Rounded from {unrounded.with_commas()} records to {winner.geometry.records.with_commas()}."
+pub fn rounded(from: RecordCount, winner: Promise) -> Text {
+  "Rounded from {from.with_commas()} records to {winner.geometry.records.with_commas()}."
 }
 
-pub fn not_rounded(winner: Promise, rounding: Rounding) -> Text {
-  nearest = rounding.nearest(winner.geometry.records)
+pub fn not_rounded(winner: Promise, nearest: Int) -> Text {
   "the record count wasn't rounded: the nearest multiple, {nearest.with_commas()}, "
     + "wouldn't hold {units.counted(winner.days, "day")}"
 }
