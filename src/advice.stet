@@ -70,11 +70,12 @@ pub type Advice { pub readonly candidates: List<Candidate>, pub readonly winner:
   claim every other in @candidates { other.promise.days <= @winner.promise.days }
 
 // Returns none if there are no candidates.
-pub fn Advice.of(candidates: [Candidate]) -> Advice? {
+pub fn Advice.of(take candidates: List<Candidate>) -> Advice? {
   claim (result is none) == candidates.is_empty()
   claim if result is some(advice) { advice.candidates == candidates }
 
-  Advice { candidates, winner: try candidates.min_by(candidate => candidate.rank()) }
+  winner = try candidates.min_by(candidate => candidate.rank())
+  Advice { candidates, winner }
 }
 
 // Returns the days that these choices would recommend if there were no other workload.

@@ -4,7 +4,7 @@
 part proofs/promise
 
 import ./cost { Demand }
-import ./forecast { Forecast, Resource, fits, runs_out }
+import ./forecast { Filling, Forecast, Resource, fits, runs_out }
 import ./geometry { Geometry, Layout }
 import ./needs { Needs }
 import ./workload { Workload }
@@ -94,4 +94,15 @@ pub fn Promise.filled_with(self, workload: Workload) -> Forecast {
   claim result.usage.space.data() == result.usage.days * workload.bytes
 
   Forecast.of(@geometry, cost.of_day(@geometry.layout, workload))
+}
+
+pub fn Promise.filled_with_each(self, workloads: [Workload]) -> List<Filling> {
+  claim if is_peak_of(@peak, workloads) {
+    every filling in result { filling.forecast.usage.days >= @days }
+  }
+
+  List.filled_by(workloads.size, at => Filling {
+    workload: workloads[at],
+    forecast: @filled_with(workloads[at]),
+  })
 }

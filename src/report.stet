@@ -1,4 +1,4 @@
-// The text that the command prints.
+// The text of the report, and of the messages that go with it.
 import unicode { Align }
 import ./advice { Candidate, Choices }
 import ./forecast { Forecast, Resource }
@@ -9,9 +9,28 @@ import ./trial { Mismatch, Trial }
 import ./units
 import ./workload { Workload }
 
+// A list of this many is no longer than a list of the best for each choice would be.
+const few_candidates = 12
+
 pub fn each_day(name: Str?, workload: Workload) -> Text {
   opening = if name is some(typed) { "Each day of {typed}" } else { "Each day" }
   "{opening}: {workload.summary()}"
+}
+
+pub fn count_tried(tried: [Candidate]) -> Text { "Candidates tried: {tried.size}\n" }
+
+pub fn candidates(tried: [Candidate], choices: Choices, lists_all: Bool) -> Text {
+  if lists_all or tried.size <= few_candidates {
+    ranking(tried)
+  } else {
+    best_for_each_choice(tried, choices)
+  }
+}
+
+// Why nothing is recommended.
+pub table NoFit | message: LogLine {
+  no_format     | "no candidate can be formatted: a record has to fit in a block, and the tables on the device"
+  no_whole_day  | "no candidate holds a whole day"
 }
 
 pub fn recommendation(winner: Promise) -> Text {
@@ -124,7 +143,7 @@ fn usage_row(label: Str, passed: Trial, figure: fn(Usage) -> Int) -> List<Text> 
 }
 
 // Shows what each choice costs, by the best candidate that makes it.
-pub fn best_for_each_choice(tried: [Candidate], choices: Choices) -> Text {
+fn best_for_each_choice(tried: [Candidate], choices: Choices) -> Text {
   var rows: List<List<Text>> = [heading("Best with")]
   by_block = best_by(tried, each => each.layout().block_size)
   for size in choices.block_sizes {
@@ -158,7 +177,7 @@ fn add_best(edit rows: List<List<Text>>, label: Str, best: Candidate?) {
   if best is some(candidate) { rows.push(candidate_row(label, candidate)) }
 }
 
-pub fn ranking(tried: [Candidate]) -> Text {
+fn ranking(tried: [Candidate]) -> Text {
   var rows: List<List<Text>> = [heading("Rank")]
   for index, candidate in tried.sorted_by(each => each.rank()) {
     rows.push(candidate_row("{index + 1}", candidate))
