@@ -1,5 +1,5 @@
 // Helpers for the tests that run the real main on a simulated machine. Those tests are with their
-// topics: options, input, comparison, several_workloads, rounding, builds, memory and readme.
+// topics: main, options, input, comparison, several_workloads, rounding, builds, memory and readme.
 import server/scenarios
 import ./main
 import ./samples { day_txt, fast_txt, lab_txt, sensors_txt }
