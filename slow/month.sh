@@ -3,7 +3,7 @@
 #
 #   PROGRAM=$PWD/tmp/advisor slow/month.sh
 set -eu
-. "$(dirname "$0")/../test/peak.sh"
+. "$(dirname "$0")/../test/memory_helpers.sh"
 
 folder=$(mktemp -d)
 trap 'rm -r "$folder"' EXIT

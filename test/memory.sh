@@ -1,7 +1,7 @@
 #!/bin/sh
 # Whatever takes up the memory, a build of the program, $PROGRAM, keeps the whole run to --memory.
 set -eu
-. "$(dirname "$0")/peak.sh"
+. "$(dirname "$0")/memory_helpers.sh"
 
 # Prints so many folders, each with so many lines of files.
 folders() {
@@ -16,41 +16,39 @@ folders() {
 # Here a record is a block, so a build takes all that it's estimated to, and can hide nothing else.
 one_per_block='--device 4TB --block-size 4KiB --inline 4064 --pointers extents'
 small_records='--device 4TB --block-size 512 --inline 32 --pointers extents'
-one_candidate='--device 110MB --block-size 4KiB --inline 4064 --pointers extents --records 25_002'
-echo '25_000 files name 1 size 0' > records
+write_short_workloads
 
 # The workloads' lines. A list has the most spare room when it's just past a power of two.
 for files in 0 1 5 129 1025 1048577; do
   folders $((2000000 / (files + 1))) $files > lines
-  check lines $small_records
+  keeps_to_what_it_asks lines $small_records
 done
 
 # Lines that stand for nothing.
 { yes '0 folders name 9' | head -n 2000000; cat records records; } > empty_bins
-check empty_bins $one_per_block
+keeps_to_what_it_asks empty_bins $one_per_block
 
 # Many workloads, under their own names or under one.
 folders 1 200000 > day
 for n in $(seq 20); do cp day day$n; done
-check day?* records $small_records
-check $(yes day | head -n 20) records $small_records
-echo '1 file name 1 size 5MB' > a
-check $(yes a | head -n 80000) records $one_candidate
+keeps_to_what_it_asks day?* records $small_records
+keeps_to_what_it_asks $(yes day | head -n 20) records $small_records
+keeps_to_what_it_asks $(yes a | head -n 80000) records $one_candidate
 
 # Many candidates, whether or not they're all printed.
-echo '60_000 files name 1 size 0' > table
 sweep="$(seq -f '--inline %.0f' 4000 4063) $(seq -f '--records %.0f' 70000 71500)"
 for listed in '' --all; do
-  check table table --device 4TB --block-size 4KiB $listed $sweep
+  keeps_to_what_it_asks table table --device 4TB --block-size 4KiB $listed $sweep
 done
 
 # What was freed after reading, or after a build of another kind.
 { yes "# $(printf '%03000d' 0)" | head -n 9999; echo '15_000 files name 1 size 0'; } > comments
-check comments $one_per_block
+keeps_to_what_it_asks comments $one_per_block
 for count in 140 200 560; do
   echo "$count files name 9 size 8GB" > bitmap
   echo "$((count * 125)) files name 1 size 0" > table
-  check bitmap table bitmap table --device 40TB --block-size 4KiB --inline 4064 --pointers extents
+  keeps_to_what_it_asks bitmap table bitmap table \
+    --device 40TB --block-size 4KiB --inline 4064 --pointers extents
 done
 
 # The blocks of each size. These get only the tenth, since 32MiB is no help to a far larger build.

@@ -1,6 +1,15 @@
 # Helpers for the scripts that measure the peak memory of the built program, $PROGRAM.
 # They need GNU time.
 
+one_candidate='--device 110MB --block-size 4KiB --inline 4064 --pointers extents --records 25_002'
+
+# Writes a, which takes little memory to build, and records and table, which take a lot.
+write_short_workloads() {
+  echo '1 file name 1 size 5MB' > a
+  echo '25_000 files name 1 size 0' > records
+  echo '60_000 files name 1 size 0' > table
+}
+
 fail() {
   echo "$1, for: $(echo "$arguments" | cut -c -200)"
   head -n 3 err
@@ -42,7 +51,8 @@ keeps_to() {
 
 failures=0
 
-# The memory that the program asks for is the tightest case, since the smallest model then fills it.
-check() {
+# Expects a run to keep to the --memory that it asks for, and adds to $failures if it doesn't.
+# That's the tightest case, since the smallest model then fills it.
+keeps_to_what_it_asks() {
   (is_too_little 1 "$@" && keeps_to $asked "$@") || failures=$((failures + 1))
 }
