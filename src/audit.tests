@@ -1,6 +1,7 @@
 import ./cost
 import ./forecast { Forecast }
-import ./geometry { Geometry, Layout, Scheme }
+import ./geometry { Geometry, Scheme }
+import ./samples { small_layout }
 import ./volume
 import ./workload
 
@@ -9,8 +10,7 @@ import ./workload
 const two_files = "2 files name 3 size 1000"
 
 fn geometry_of(scheme: Scheme) -> Geometry {
-  Geometry.of(Layout { block_size: 512, inline_size: 32, scheme }, 20 * 512 + 9, 5)
-    else panic("the device is large enough")
+  Geometry.of(small_layout(scheme, 32), 20 * 512 + 9, 5) else panic("the device is large enough")
 }
 
 fn filled(scheme: Scheme) -> Disk {

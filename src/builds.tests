@@ -117,7 +117,8 @@ test "the winner is built once for each workload" with scenarios {
 test "each workload is built as it would be alone, and one that's too large leaves no gap"
     with scenarios {
   with_tool(() => {
-    options = "--device 1GB --block-size 4KiB --inline 96 --pointers extents --records 200000 --memory 500kB"
+    options = "--device 1GB --block-size 4KiB --inline 96 --pointers extents "
+      + "--records 200000 --memory 500kB"
     var names: List<Str> = ["./few.txt", "large.txt", "./few.txt"]
     builds = names.map(name => {
       (_, some(summary)) =

@@ -15,7 +15,8 @@ test "a workload can mix line ends, tabs, comments, empty bins and units" with s
   with_tool(() => {
     result = run_command(
       "- --device 40MiB --block-size 8KiB --inline 200 --pointers chain --records fitted",
-      input: "\u{feff}# One day\r\n3 folders name 7  # instruments\r\t1_200 files name 28 size 180B\r\n"
+      input: "\u{feff}# One day\r\n3 folders name 7  # instruments\r"
+        + "\t1_200 files name 28 size 180B\r\n"
         + "\t0 files name 9 size 1PiB\n\n\t2 folder name 4\r\t\t1 file name 9 size 20KiB\r\n"
         + "2 files name 12 size 1mb",
     )

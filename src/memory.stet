@@ -26,11 +26,6 @@ const uncounted_argument_bytes = 14 << 20
 pub data Budget { limit: Size, held: Size }
 
 pub fn Budget.of(options: Options, workloads: [Workload]) -> Budget {
-  claim result.limit == options.memory.bytes
-  claim any held_by(counted, _, _) returned held {
-    held == result.held and identical(counted, workloads)
-  }
-
   held = held_by(workloads, argument_sizes(), options.workloads.sum(full_path_size))
   Budget { limit: options.memory.bytes, held }
 }

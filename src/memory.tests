@@ -90,14 +90,14 @@ test "the memory that's asked for is enough, and a mebibyte less isn't" with sce
 
 test "a day that's too large for the usual memory is compared, and asks for more" with scenarios {
   with_tool(() => {
-    expect run_command(
+    result = run_command(
       "- --device 4000000000000 --block-size 512 --inline 224 --pointers extents --records fitted",
       input: "5000000 files name 20 size 180\n",
     )
-      == CommandResult {
-        exit_code: 3,
-        stdout: whole_report("day_too_large.txt"),
-        stderr: "advisor: the winner wasn't built: that takes --memory 1703MiB\n",
-      }
+    expect result == CommandResult {
+      exit_code: 3,
+      stdout: whole_report("day_too_large.txt"),
+      stderr: "advisor: the winner wasn't built: that takes --memory 1703MiB\n",
+    }
   })
 }

@@ -2,6 +2,7 @@ import random
 import ./audit
 import ./forecast { Forecast }
 import ./geometry { RecordCount, Scheme }
+import ./samples { small_layout }
 import ./volume
 import ./workload { NameSize }
 
@@ -29,7 +30,7 @@ test "a file that's too long means no days, though its workload takes the most o
   var workloads =
     ["9 files name 1 size 1GB", "1 file name 1 size 0"].map(text => workload.parse(text))
   workloads.insert(each(0..3), workload.parse("1 file name 1 size 2GB"))
-  layout = Layout { block_size: 512, inline_size: 0, scheme: :indirect }
+  layout = small_layout(:indirect)
   result = promised(workloads, layout, 1 << 40, 1000)
   expect result.days == 0 and result.shortages() == [:reach]
 }

@@ -1,5 +1,6 @@
 import ./forecast { Forecast }
 import ./geometry { Layout, Scheme }
+import ./samples { small_layout }
 import ./workload
 
 test "a rule reads back as it was written" (rule: RecordRule) {
@@ -9,7 +10,7 @@ test "a rule reads back as it was written" (rule: RecordRule) {
 test "a volume can't have no records" {
   expect RecordRule.read(each("0", "1/0", "1/", "2/4KiB", "many", "")) is none
 
-  layout = Layout { block_size: 512, inline_size: 0, scheme: :extents }
+  layout = small_layout(:extents)
   day = cost.of_day(layout, workload.parse("1 file name 1 size 0"))
   expect RecordRule.one_per(4096).geometry(4095, day.demand()) is none
   expect RecordRule.one_per(4096).geometry(40_960, day.demand())?.records == 10
@@ -22,7 +23,7 @@ test "no count of records holds more days than the fitted one" (
   inline_size: u8,
   scheme: Scheme,
 ) {
-  layout = Layout { block_size: 512, inline_size, scheme }
+  layout = small_layout(scheme, inline_size)
   device_size = (Int(blocks) + 5) * 512
   text = "{small_files % 8} files name 5 size 40\n1 file name 9 size {large_size % 4000}"
   day = cost.of_day(layout, workload.parse(text))

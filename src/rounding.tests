@@ -144,8 +144,8 @@ test "a rounded volume can run out of blocks alone" with scenarios {
 test "a count is rounded once for several workloads, and built for each" with scenarios {
   with_tool(() => {
     result = run_command(
-      "day.txt busy.txt --device 100000000 --block-size 1024 --block-size 4096 --inline 224 --pointers extents "
-        + "--records fitted --records 1/4096 --round 1000"
+      "day.txt busy.txt --device 100000000 --block-size 1024 --block-size 4096 --inline 224 "
+        + "--pointers extents --records fitted --records 1/4096 --round 1000"
     )
     expect lines_starting(result.stdout, "Rounded") == ["Rounded from 97,019 records to 97,000."]
     expect result.stdout.count("Built at full size.") == 2

@@ -1,8 +1,9 @@
-import ./geometry { Layout, RecordCount, Scheme }
+import ./geometry { RecordCount, Scheme }
+import ./samples { small_layout }
 
 // A record is 64 bytes, and holds 32 of them inline.
 fn formatted(scheme: Scheme, blocks: Size, records: RecordCount = 8) -> Volume {
-  layout = Layout { block_size: 512, inline_size: 32, scheme }
+  layout = small_layout(scheme, 32)
   format(Geometry.of(layout, blocks * 512, records) else panic("the device is large enough"))
 }
 
