@@ -69,3 +69,8 @@ done
 # One that takes a scale model, of hundreds of megabytes.
 "$PROGRAM" readings --device 4TB --memory 500MB > out
 expect_line 'Built as a scale model'
+
+# The first example in README.md.
+"$PROGRAM" "$(dirname "$0")/../examples/lab.txt" --device 4TB > out
+expect_line '^Built as a scale model, of 15,624,999,936 bytes and 2,047,861 records\.$'
+expect_line '^blocks  *29,171,010  *29,171,010$'

@@ -29,10 +29,10 @@ done
 keeps_to_what_it_asks empty_bins $one_per_block
 
 # Many workloads, under their own names or under one.
-folders 1 200000 > day
-for n in $(seq 20); do cp day day$n; done
-keeps_to_what_it_asks day?* records $small_records
-keeps_to_what_it_asks $(yes day | head -n 20) records $small_records
+folders 1 200000 > long
+for n in $(seq 20); do cp long long$n; done
+keeps_to_what_it_asks long?* records $small_records
+keeps_to_what_it_asks $(yes long | head -n 20) records $small_records
 keeps_to_what_it_asks $(yes a | head -n 80000) records $one_candidate
 
 # Many candidates, whether or not they're all printed.
